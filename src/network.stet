@@ -1,0 +1,82 @@
+// A network as a planner defines it: trunk groups, and the groups that serve each destination.
+import error
+import json { Json }
+
+pub const max_circuits = 100_000
+
+pub type Name = Text where not it.is_blank() and it.size <= 64, "must have 1 to 64 bytes"
+pub type Circuits = Int where 0 <= it <= max_circuits
+
+pub data Group is Json { name: Name, circuits: Circuits, reserved: Circuits }
+  where reserved <= circuits, "can't reserve more circuits than it has"
+
+type Alternates = List<Name> where it.size <= 20, "must have at most 20 groups"
+pub data Destination is Json { name: Name, first_choice: Name, alternates: Alternates = [] }
+
+type Groups = List<Group> where 1 <= it.size <= 200, "must have 1 to 200 groups"
+type Destinations = List<Destination> where 1 <= it.size <= 1_000, "must have 1 to 1000 entries"
+pub data Network is Json { groups: Groups, destinations: Destinations }
+
+// The groups that a call tries, as positions in its network's list. The first choice comes first.
+pub data Route { groups: List<Size> }
+  where groups.size >= 1 and every i in 0..groups.size {
+    every earlier in 0..i { groups[earlier] != groups[i] }
+  }
+
+// Fails with a 400 that names the field at fault, unless calls can be routed over this network.
+pub fn Network.check(self) {
+  for i, group in @groups {
+    if @position_of(group.name) != i { fail invalid("groups[{i}].name", "is used twice") }
+  }
+
+  if @groups.sum(group => Int(group.circuits)) > max_circuits {
+    fail invalid("groups", "must have at most {max_circuits} circuits in all")
+  }
+
+  _ = @routes()
+}
+
+// Returns each destination's route, by its name.
+pub fn Network.routes(self) -> Map<Text, Route> {
+  var routes = Map<Text, Route>()
+  for i, destination in @destinations {
+    if routes.has(destination.name) { fail invalid("destinations[{i}].name", "is used twice") }
+    routes[destination.name] = @route_to(destination) catch e {
+      fail error.with_field(e, "destinations[{i}]")
+    }
+  }
+
+  routes
+}
+
+fn Network.route_to(self, destination: Destination) -> Route {
+  // A route is the first choice and then the alternates, in their declared order.
+  claim if succeeds {
+    result.groups.size == 1 + destination.alternates.size
+      and @groups.get(result.groups[0])?.name == destination.first_choice
+      and every i in 0..destination.alternates.size {
+        @groups.get(result.groups[i + 1])?.name == destination.alternates[i]
+      }
+  }
+
+  var groups: List<Size> = [@known_position(destination.first_choice)]
+  for name in destination.alternates {
+    position = @known_position(name)
+    if groups.has(position) { fail error.bad_request("lists a group twice") }
+    groups.push(position)
+  }
+
+  Route { groups }
+}
+
+fn Network.known_position(self, group_name: Str) -> Size {
+  @position_of(group_name) else fail error.bad_request("lists a group that the network lacks")
+}
+
+fn Network.position_of(self, group_name: Str) -> Size? {
+  @groups.find_where(group => group.name == group_name)
+}
+
+pub fn invalid(field: Str, take reason: error.Sentence) -> error.Error {
+  error.with_field(error.bad_request(reason), field)
+}

@@ -1,0 +1,38 @@
+fn group(name: Str, circuits: Circuits = 10) -> Group { Group { name, circuits, reserved: 0 } }
+
+fn to_york(first_choice: Str, alternates: List<Name>) -> Network {
+  Network {
+    groups: [group("a"), group("b"), group("c")],
+    destinations: [Destination { name: "york", first_choice, alternates }],
+  }
+}
+
+// Returns the field that the network is refused for.
+fn fault_in(network: Network) -> Text? {
+  network.check() catch e { return error.field_of(e) }
+  none
+}
+
+test "a route keeps the declared order" {
+  expect to_york("b", ["c", "a"]).routes()["york"].groups == [1, 2, 0]
+  expect to_york("c", []).routes()["york"].groups == [2]
+}
+
+test "a route can't repeat a group, or name one that's missing" {
+  expect fault_in(to_york("a", ["b", "c"])) is none
+  expect fault_in(to_york("a", ["b", each("a", "b", "d")])) == "destinations[0]"
+  expect fault_in(to_york("d", [])) == "destinations[0]"
+}
+
+test "names are unique" {
+  york = to_york("a", [])
+  expect fault_in(Network { ..york, groups: [group("a"), group("a")] }) == "groups[1].name"
+  twice = Network { ..york, destinations: york.destinations + york.destinations }
+  expect fault_in(twice) == "destinations[1].name"
+}
+
+test "a network has at most 100,000 circuits" {
+  york = to_york("a", [])
+  expect fault_in(Network { ..york, groups: [group("a", 99_999), group("b", 1)] }) is none
+  expect fault_in(Network { ..york, groups: [group("a", 99_999), group("b", 2)] }) == "groups"
+}

@@ -1,0 +1,53 @@
+// The routes that define a planner's networks.
+import error
+import json { Json }
+import server/http { Request, Response, SignedIn }
+import server/private_rows { Private }
+import server/verbs { Verbs }
+import ./access
+import ./network { Name, Network }
+import ./state { database }
+
+pub fn add_routes(edit router: http.Router<Text>) {
+  router.with(http.Options { max_body: 4 << 20, cpu: 1s }, group => {
+    // allow(mass-assignment): a Network is just what its planner sent.
+    group.write("PUT /networks/:name", define)
+  })
+
+  router.read("GET /networks", list)
+  router.read("GET /networks/:name", show)
+  router.write("DELETE /networks/:name", delete)
+}
+
+fn define(caller: SignedIn<Text>, request: Request, name: Name, network: Network) -> Response {
+  network.check()
+  database.write(request, caller, (state, tx) => {
+    state.networks.put(access.writer_for(tx).key(name), Private(tx.user_id, network))
+    http.empty(204)
+  })
+}
+
+data NetworkList is Json { networks: List<Text> }
+
+fn list(caller: SignedIn<Text>, request: Request) -> NetworkList {
+  database.read(request, state => {
+    keys = state.networks.all().under(access.viewer_for(caller).planner()).keys()
+    NetworkList { networks: keys.map(((_, name)) => copy name) }
+  })
+}
+
+fn show(caller: SignedIn<Text>, request: Request, name: Name) -> Network {
+  database.read(request, state => {
+    viewer = access.viewer_for(caller)
+    viewer.open(state.networks.get(viewer.key(name)))
+  })
+}
+
+fn delete(caller: SignedIn<Text>, request: Request, name: Name) -> Response {
+  database.write(request, caller, (state, tx) => {
+    key = access.writer_for(tx).key(name)
+    if not state.networks.has(key) { fail error.not_found() }
+    state.networks.remove(key)
+    http.empty(204)
+  })
+}

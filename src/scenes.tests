@@ -1,0 +1,28 @@
+// Helpers for the tests that run the real server on a simulated network, disk and clock.
+import server/scenarios { TestClient, anonymous, as_user }
+import ./main
+
+pub fn with_server(scene: fn()) { scenarios.run(main.main, scene) }
+
+pub fn sign_up(name: Str) -> TestClient {
+  as_user(name).with_login(anonymous().post("/join", "name={name}&password={name}+password", :form))
+}
+
+pub fn log_in(name: Str) -> TestClient {
+  as_user(name)
+    .with_login(anonymous().post("/login", "name={name}&password={name}+password", :form))
+}
+
+// Calls to York overflow from their one direct circuit to the tandem, which Leeds depends on.
+pub const north: Str = `{"groups":[`
+  + `{"name":"direct","circuits":1,"reserved":0},`
+  + `{"name":"tandem","circuits":3,"reserved":2}],"destinations":[`
+  + `{"name":"york","first_choice":"direct","alternates":["tandem"]},`
+  + `{"name":"leeds","first_choice":"tandem","alternates":[]}]}`
+
+// Signs up a planner who has the network "north".
+pub fn planner(name: Str) -> TestClient {
+  client = sign_up(name)
+  expect client.put("/networks/north", north).status() == 204
+  client
+}
