@@ -1,0 +1,154 @@
+// The router itself: which group carries a call, and the counts that come of it. Only this module
+// can change a Switch, so its claims hold for posted calls and seeded loads alike.
+import server/store
+import ./network { Circuits, Group, Route }
+
+// What has happened at one group since the run began. A blocked call counts against its first
+// choice alone.
+pub data Counts {
+  first_choice_offered: Size = 0,
+  first_choice_carried: Size = 0,
+  overflow_offered: Size = 0,
+  overflow_carried: Size = 0,
+  blocked: Size = 0,
+}
+
+pub fn Counts.carried(self) -> Int { @first_choice_carried + @overflow_carried }
+
+// A trunk group in use.
+pub type Trunk {
+  pub readonly group: Group,
+  pub readonly busy: Circuits = 0,
+  pub readonly counts: Counts = Counts {},
+}
+  claim 0 <= @busy <= @group.circuits
+
+pub Trunk is store.Row
+
+pub type Switch { pub readonly trunks: List<Trunk>, pub readonly arrivals: Size = 0 }
+  // Every arrival is carried on exactly one group, or counted as blocked.
+  claim @arrivals == @trunks.sum(trunk => {
+    trunk.counts.first_choice_carried + trunk.counts.overflow_carried + trunk.counts.blocked
+  })
+
+pub Switch is store.Row
+
+pub fn Switch.new(groups: [Group]) -> Switch {
+  claim result.arrivals == 0 and result.trunks.size == groups.size
+  claim every i, trunk in result.trunks { trunk.group == groups[i] and trunk.busy == 0 }
+
+  Switch { trunks: groups.map(group => Trunk { group }) }
+}
+
+// Routes a call. Returns the position of the group that carries it, or none if it's blocked.
+pub fn Switch.offer(edit self, route: Route) -> Size? {
+  require route.groups.all(position => position < @trunks.size)
+
+  // The call takes the first group on its route that has room for it, and is blocked only if none
+  // has.
+  claim if result is some(carrier) { route.groups.has(carrier) }
+  claim every attempt, position in route.groups {
+    if every earlier in 0..attempt { not has_room(old @trunks, route, earlier) } {
+      (result == position) == has_room(old @trunks, route, attempt)
+    }
+  }
+
+  // It holds one circuit there, and none anywhere else.
+  claim @trunks.size == (old @trunks).size
+  claim every i, trunk in @trunks {
+    trunk.group == (old @trunks)[i].group
+      and trunk.busy == (old @trunks)[i].busy + one_if(result == i)
+  }
+
+  // It's counted once, as carried by that group or as blocked at its first choice.
+  claim @arrivals == old @arrivals + 1
+  claim every i, trunk in @trunks {
+    carried(trunk) == carried((old @trunks)[i]) + one_if(result == i)
+      and trunk.counts.blocked
+        == (old @trunks)[i].counts.blocked + one_if(result is none and i == route.groups[0])
+  }
+
+  // No group is tried twice.
+  claim every i, trunk in @trunks { tries(trunk) <= tries((old @trunks)[i]) + 1 }
+
+  // The harm to avoid: overflow eating into a reservation, or a first-choice call being sent away
+  // from an idle circuit.
+  claim every i, trunk in @trunks {
+    if i != route.groups[0] and idle(trunk) < trunk.group.reserved {
+      trunk.busy == (old @trunks)[i].busy
+    }
+  }
+
+  claim if idle((old @trunks)[route.groups[0]]) > 0 { result == route.groups[0] }
+
+  @arrivals += 1
+  first_choice = route.groups[0]
+  if @trunks[first_choice].offer_first_choice() { return first_choice }
+
+  for attempt in 1..route.groups.size {
+    invariant every earlier in 0..attempt { not has_room(old @trunks, route, earlier) }
+    invariant every i, trunk in @trunks {
+      tries(trunk) <= tries((old @trunks)[i]) + one_if(route.groups[..attempt].has(i))
+    }
+
+    alternate = route.groups[attempt]
+    prove has_room(old @trunks, route, attempt) == has_room(@trunks, route, attempt)
+    if @trunks[alternate].offer_overflow() { return alternate }
+  }
+
+  @trunks[first_choice].counts.blocked += 1
+  none
+}
+
+// Frees the circuit of a call that the group at `position` carries.
+pub fn Switch.release(edit self, position: Size) {
+  require position < @trunks.size and @trunks[position].busy > 0
+  claim @arrivals == old @arrivals and @trunks.size == (old @trunks).size
+  claim every i, trunk in @trunks {
+    trunk.group == (old @trunks)[i].group
+      and trunk.counts == (old @trunks)[i].counts
+      and trunk.busy == (old @trunks)[i].busy - one_if(i == position)
+  }
+
+  @trunks[position].busy -= 1
+}
+
+fn Trunk.offer_first_choice(edit self) -> Bool {
+  @counts.first_choice_offered += 1
+  if @busy == @group.circuits { return false }
+  @busy += 1
+  @counts.first_choice_carried += 1
+  true
+}
+
+fn Trunk.offer_overflow(edit self) -> Bool {
+  @counts.overflow_offered += 1
+  if @group.circuits - @busy <= @group.reserved { return false }
+  @busy += 1
+  @counts.overflow_carried += 1
+  true
+}
+
+// ## The terms of the claims
+
+// A first-choice call may take any idle circuit. An overflow call needs more to be idle than are
+// reserved.
+spec fn has_room(trunks: [Trunk], route: Route, attempt: Int) -> Bool {
+  route.groups.get(attempt) is some(position)
+    and trunks.get(position) is some(trunk)
+    and idle(trunk) > if attempt == 0 { 0 } else { trunk.group.reserved }
+}
+
+spec fn idle(trunk: Trunk) -> Int { trunk.group.circuits - trunk.busy }
+
+spec fn carried(trunk: Trunk) -> Int {
+  trunk.counts.first_choice_carried + trunk.counts.overflow_carried
+}
+
+spec fn tries(trunk: Trunk) -> Int {
+  trunk.counts.first_choice_offered + trunk.counts.overflow_offered
+}
+
+spec fn one_if(condition: Bool) -> Int {
+  if condition { 1 } else { 0 }
+}
