@@ -13,6 +13,7 @@ import server/saved_state
 import ./access
 import ./accounts
 import ./network_routes
+import ./run_routes
 import ./state { database }
 
 // A private row can only be read for its owner, once they've signed in or in a change that's made
@@ -22,6 +23,7 @@ claim never uses private_rows.read_as except [access.viewer_for, access.writer_f
 fn add_routes(edit router: http.Router<Text>) {
   accounts.add_routes(edit router)
   network_routes.add_routes(edit router)
+  run_routes.add_routes(edit router)
   router.health("/healthz", () => true)
 }
 

@@ -3,7 +3,7 @@ import server/access_test { Customer }
 import server/request_search
 import server/scenarios { anonymous, day, wait }
 import server/two_worlds
-import ./scenes { log_in, north, planner, sign_up, with_server }
+import ./scenes { log_in, new_run, north, planner, sign_up, with_server }
 
 with scenarios
 
@@ -11,6 +11,7 @@ with scenarios
 fn set_up_customer(name: Str) -> Customer {
   (owner, spare) = (sign_up(name), log_in(name))
   _ = owner.put("/networks/{name}", north.replace("tandem", "{name} tandem"))
+  _ = new_run(owner, name)
   Customer { people: [owner], leavers: [(spare, spare.new_request("POST", "/logout", ""))] }
 }
 
@@ -23,14 +24,13 @@ test "no sequence of requests breaks a rule" (seed: request_search.Seed) {
   request_search.run(with_server, seed, set_up_customer)
 }
 
-test "nobody else can tell that Ann has a network" {
+test "nobody else can tell that Ann has a network and a run" {
   two_worlds.run(with_server, worlds => {
     (ann, bo) = (set_up_customer("ann").people[0], set_up_customer("bo").people[0])
-    _ = worlds.secretly(
-      owner: ann,
-      outsiders: [bo, anonymous()],
-      () => ann.put("/networks/north", north),
-    )
+    _ = worlds.secretly(owner: ann, outsiders: [bo, anonymous()], () => {
+      _ = ann.put("/networks/north", north)
+      ann.post("/runs", `{"network":"north"}`)
+    })
   })
 }
 

@@ -1,4 +1,5 @@
 // Helpers for the tests that run the real server on a simulated network, disk and clock.
+import json
 import server/scenarios { TestClient, anonymous, as_user }
 import ./main
 
@@ -25,4 +26,11 @@ pub fn planner(name: Str) -> TestClient {
   client = sign_up(name)
   expect client.put("/networks/north", north).status() == 204
   client
+}
+
+// Starts a run, and returns its path.
+pub fn new_run(client: TestClient, network: Str = "north") -> Text {
+  created = client.post("/runs", json.object().put("network", network).finish())
+  expect created.status() == 201
+  "/runs/{created.text_at("run.id")}"
 }

@@ -1,6 +1,7 @@
 // These tests break each rule in `State.rules` on purpose. The routes never do, so nothing else
 // would notice if a rule were weakened or removed.
 import ./network { Destination, Group }
+import ./switch { Switch }
 
 const york = Network {
   groups: [Group { name: "direct", circuits: 2, reserved: 0 }],
@@ -11,10 +12,17 @@ fn add_network(edit state: State, planner: Str, number: Int) {
   state.networks.put((planner, "{number}"), Private(planner, york))
 }
 
+fn add_run(edit state: State, planner: Str, id: Str) {
+  run = Run { network: "0", created_at: Moment.epoch(), switch: Switch(york.groups) }
+  state.runs.put((planner, id), Private(planner, run))
+  state.routes.put((planner, id), Private(planner, york.routes() catch _ { panic("it's valid") }))
+}
+
 // Returns whether the rules let `planner` make this edit, when Ann has one of everything.
 fn is_allowed(planner: Str, make_edit: fn(edit State)) -> Bool {
   var before = State {}
   add_network(edit before, "ann", 0)
+  add_run(edit before, "ann", "run")
   var after = copy before, tx = saved_state.fake_tx(planner, Moment.epoch())
   make_edit(edit after)
   saved_state.run_rules(before, after, edit tx)
@@ -27,6 +35,12 @@ test "a planner can change only their own networks" {
   expect not is_allowed("bo", state => add_network(edit state, "ann", 1))
 }
 
+test "a planner can change only their own runs" {
+  expect is_allowed("ann", state => state.remove_run(("ann", "run")))
+  expect not is_allowed("bo", state => state.runs.remove(("ann", "run")))
+  expect not is_allowed("bo", state => state.routes.remove(("ann", "run")))
+}
+
 test "a planner has at most 100 networks" {
   expect is_allowed("ann", state => for i in 1..100 { add_network(edit state, "ann", i) })
   expect not is_allowed("ann", state => for i in 1..101 { add_network(edit state, "ann", i) })
@@ -34,7 +48,13 @@ test "a planner has at most 100 networks" {
 
 test "a removed planner's rows are deleted, and nobody else's are" {
   var state = State {}, tx = saved_state.fake_tx("ann", Moment.epoch())
-  for planner in ["ann", "bo"] { add_network(edit state, planner, 0) }
-  state.remove_planner(edit tx, "ann")
+  for planner in ["ann", "bo"] {
+    add_network(edit state, planner, 0)
+    for id in ["a", "b"] { add_run(edit state, planner, id) }
+  }
+
+  while state.remove_planner(edit tx, "ann") {}
   expect state.networks.all().keys() == [("bo", "0")]
+  expect state.runs.all().keys() == [("bo", "a"), ("bo", "b")]
+  expect state.routes.all().keys() == [("bo", "a"), ("bo", "b")]
 }
