@@ -26,10 +26,12 @@ pub fn Viewer.planner(self) -> Str { @reader.owner }
 // The key of one of the planner's networks or runs.
 pub fn Viewer.key(self, id: Str) -> (Text, Text) { (@planner(), id) }
 
-// Opens a row that a table returned. One that's missing, or someone else's, gets 404.
-pub fn Viewer.open<T: Copy + Owned>(self, row: Private<T>?) -> T {
-  claim if succeeds { row?.owner == @reader.owner }
+// Looks inside a row that a table returned, or returns none if it's missing or someone else's.
+pub fn Viewer.read<T: Copy + Owned>(self, row: Private<T>?) -> T? {
+  claim if result is not none { row?.owner == @reader.owner }
 
-  stored = row else fail error.not_found()
-  stored.read(@reader) else fail error.not_found()
+  (try row).read(@reader)
 }
+
+// Like `read`, but fails with 404.
+pub fn Viewer.open<T: Copy + Owned>(self, row: Private<T>?) -> T { error.found(@read(row)) }

@@ -3,7 +3,9 @@ import server/access_test { Customer }
 import server/request_search
 import server/scenarios { anonymous, day, wait }
 import server/two_worlds
-import ./scenes { log_in, new_run, north, planner, sign_up, with_server }
+import ./scenes {
+  arrival_of, log_in, new_run, north, planner, post_events, release_of, sign_up, with_server,
+}
 
 with scenarios
 
@@ -11,7 +13,9 @@ with scenarios
 fn set_up_customer(name: Str) -> Customer {
   (owner, spare) = (sign_up(name), log_in(name))
   _ = owner.put("/networks/{name}", north.replace("tandem", "{name} tandem"))
-  _ = new_run(owner, name)
+  run = new_run(owner, name)
+  _ = post_events(owner, run, [arrival_of("{name} 1", "york"), arrival_of("{name} 2", "york")])
+  _ = post_events(owner, run, [release_of("{name} 1", 4_000_000)])
   Customer { people: [owner], leavers: [(spare, spare.new_request("POST", "/logout", ""))] }
 }
 

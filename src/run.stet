@@ -1,9 +1,25 @@
 // A run: one experiment on a copy of a network, from its first call to its last.
+import error
 import json { Json }
 import ./network { Name }
 import ./switch { Switch }
 
-pub data Run { network: Name, created_at: Moment, switch: Switch }
+pub const hour_ms = 3_600_000
+pub const max_hours = 744  // 31 days
+
+// Simulated time is in milliseconds since the run began.
+pub type EventTime = Int where 0 <= it < max_hours * hour_ms
+
+pub data Run { network: Name, created_at: Moment, switch: Switch, clock_ms: EventTime = 0 }
+
+// An event from the past is refused, since the calls after it have already been routed.
+pub fn Run.move_clock(edit self, to_ms: EventTime) {
+  if to_ms < @clock_ms {
+    fail error.conflict("the run's clock is already at {@clock_ms} ms", code: "out_of_order")
+  }
+
+  @clock_ms = to_ms
+}
 
 // What clients are sent. It's a type of its own, so that a new stored field isn't sent by accident.
 pub data RunView is Json { run: Summary, groups: List<GroupView> }
@@ -12,6 +28,7 @@ pub data Summary is Json {
   id: Text,
   network: Text,
   created_at: Moment,
+  clock_ms: Int,
   arrivals: Int,
   carried: Int,
   blocked: Int,
@@ -36,6 +53,7 @@ pub fn Run.summary(self, id: Str) -> Summary {
     id,
     network: @network,
     created_at: @created_at,
+    clock_ms: @clock_ms,
     arrivals: @switch.arrivals,
     carried: @switch.trunks.sum(trunk => trunk.counts.carried()),
     blocked: @switch.trunks.sum(trunk => Int(trunk.counts.blocked)),

@@ -1,6 +1,6 @@
 // Helpers for the tests that run the real server on a simulated network, disk and clock.
 import json
-import server/scenarios { TestClient, anonymous, as_user }
+import server/scenarios { Reply, TestClient, anonymous, as_user }
 import ./main
 
 pub fn with_server(scene: fn()) { scenarios.run(main.main, scene) }
@@ -33,4 +33,23 @@ pub fn new_run(client: TestClient, network: Str = "north") -> Text {
   created = client.post("/runs", json.object().put("network", network).finish())
   expect created.status() == 201
   "/runs/{created.text_at("run.id")}"
+}
+
+pub fn arrival_of(call: Str, destination: Str, at_ms: Int? = none) -> Text {
+  event = json.object().put("type", "arrival").put("call", call).put("destination", destination)
+  event.put("at_ms", at_ms).finish()
+}
+
+pub fn release_of(call: Str, at_ms: Int? = none) -> Text {
+  json.object().put("type", "release").put("call", call).put("at_ms", at_ms).finish()
+}
+
+pub fn post_events(client: TestClient, run: Str, events: [Text]) -> Reply {
+  client.post("{run}/events", `{"events":[` + events.join(",") + "]}")
+}
+
+// Returns the busy counts of a run on "north".
+pub fn busy(client: TestClient, run: Str) -> List<Int> {
+  shown = client.get(run)
+  [shown.int_at("groups.0.busy"), shown.int_at("groups.1.busy")]
 }

@@ -12,10 +12,17 @@ fn add_network(edit state: State, planner: Str, number: Int) {
   state.networks.put((planner, "{number}"), Private(planner, york))
 }
 
+// A run with this many calls on its one group.
+fn run_with(calls: Size) -> Run {
+  var switch = Switch(york.groups)
+  for _ in 0..calls { _ = switch.offer(Route { groups: [0] }) }
+  Run { network: "0", created_at: Moment.epoch(), switch }
+}
+
 fn add_run(edit state: State, planner: Str, id: Str) {
-  run = Run { network: "0", created_at: Moment.epoch(), switch: Switch(york.groups) }
-  state.runs.put((planner, id), Private(planner, run))
+  state.runs.put((planner, id), Private(planner, run_with(1)))
   state.routes.put((planner, id), Private(planner, york.routes() catch _ { panic("it's valid") }))
+  state.calls.put((planner, id, "first"), Call { group: 0 })
 }
 
 // Returns whether the rules let `planner` make this edit, when Ann has one of everything.
@@ -39,6 +46,21 @@ test "a planner can change only their own runs" {
   expect is_allowed("ann", state => state.remove_run(("ann", "run")))
   expect not is_allowed("bo", state => state.runs.remove(("ann", "run")))
   expect not is_allowed("bo", state => state.routes.remove(("ann", "run")))
+  expect not is_allowed("bo", state => state.calls.remove(("ann", "run", "first")))
+}
+
+test "each busy circuit is held by one call" {
+  run: RunKey = ("ann", "run")
+  second: CallKey = ("ann", "run", "second")
+  expect is_allowed("ann", state => {
+    state.runs.put(run, Private("ann", run_with(2)))
+    state.calls.put(second, Call { group: 0 })
+  })
+
+  expect not is_allowed("ann", state => state.runs.put(run, Private("ann", run_with(2))))
+  expect not is_allowed("ann", state => state.calls.put(second, Call { group: each(0, 1) }))
+  expect not is_allowed("ann", state => state.calls.remove(("ann", "run", "first")))
+  expect not is_allowed("ann", state => state.runs.remove(run))
 }
 
 test "a planner has at most 100 networks" {
@@ -57,4 +79,5 @@ test "a removed planner's rows are deleted, and nobody else's are" {
   expect state.networks.all().keys() == [("bo", "0")]
   expect state.runs.all().keys() == [("bo", "a"), ("bo", "b")]
   expect state.routes.all().keys() == [("bo", "a"), ("bo", "b")]
+  expect state.calls.all().keys() == [("bo", "a", "first"), ("bo", "b", "first")]
 }

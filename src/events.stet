@@ -1,0 +1,98 @@
+// The arrivals and releases that a traffic generator posts to a run.
+import error
+import json { Json }
+import server/http { Request, Response, SignedIn }
+import server/private_rows { Private }
+import server/verbs { Verbs }
+import ./access { Viewer }
+import ./network { Name, Route }
+import ./run { EventTime, Run }
+import ./state { Call, CallKey, State, database }
+
+pub fn add_routes(edit router: http.Router<Text>) {
+  router.with(http.Options { max_body: 1 << 20 }, group => {
+    group.write("POST /runs/:id/events", post)
+  })
+}
+
+// An event that has no time happens at the run's clock.
+data Arrival { call: Name, destination: Name, at_ms: EventTime? }
+data Release { call: Name, at_ms: EventTime? }
+type Event = arrival(Arrival) | release(Release)
+Event is Json { tag = :member("type") }
+
+type Events = List<Event> where 1 <= it.size <= 1_000, "must have 1 to 1000 events"
+data Batch is Json { events: Events }
+
+// A trace may release a call that this run blocked, or that began before the recording. That's
+// `not_in_progress`, and frees nothing.
+type Outcome = carried | blocked | released | not_in_progress
+data Answer { call: Text, outcome: Outcome, group: Text? = none }
+data Answers is Json { results: List<Answer> }
+
+// A batch is one change, so if an event is refused, none of them happens.
+fn post(caller: SignedIn<Text>, request: Request, id: Str, batch: Batch) -> Response {
+  database.write(request, caller, (state, tx) => {
+    results = play(edit state, access.writer_for(tx), id, batch.events)
+    http.json_of(200, Answers { results })
+  })
+}
+
+fn play(edit state: State, viewer: Viewer, id: Str, events: [Event]) -> List<Answer> {
+  var run = viewer.open(state.runs.get(viewer.key(id))), answers = List<Answer>()
+  routes = viewer.open(state.routes.get(viewer.key(id)))
+  for i, event in events {
+    key: CallKey = (viewer.planner(), id, event.call())
+    answer = {
+      run.move_clock(event.at_ms() else run.clock_ms)
+      match event {
+        :arrival(arrival) => arrive(edit state, edit run, key, route_for(routes, arrival))
+        :release(_) => release(edit state, edit run, key)
+      }
+    } catch e {
+      fail error.with_field(e, "events[{i}]")
+    }
+
+    answers.push(answer)
+  }
+
+  state.runs.put(viewer.key(id), Private(viewer.planner(), run))
+  answers
+}
+
+fn route_for(routes: Map<Text, Route>, arrival: Arrival) -> read Route {
+  routes.get(arrival.destination)
+    else fail error.bad_request("the network has no such destination", code: "unknown_destination")
+}
+
+fn arrive(edit state: State, edit run: Run, key: CallKey, route: Route) -> Answer {
+  if state.calls.has(key) {
+    fail error.conflict("a call with this id is in progress", code: "call_in_progress")
+  }
+
+  group = run.switch.offer(route) else return Answer { call: key.2, outcome: :blocked }
+  state.calls.insert(key, Call { group })
+  Answer { call: key.2, outcome: :carried, group: run.switch.trunks[group].group.name }
+}
+
+fn release(edit state: State, edit run: Run, key: CallKey) -> Answer {
+  Call { group } = state.calls.get(key)
+    else return Answer { call: key.2, outcome: :not_in_progress }
+  state.calls.remove(key)
+  run.switch.release(group)
+  Answer { call: key.2, outcome: :released, group: run.switch.trunks[group].group.name }
+}
+
+fn Event.call(self) -> Str {
+  match self {
+    :arrival(arrival) => arrival.call
+    :release(release) => release.call
+  }
+}
+
+fn Event.at_ms(self) -> EventTime? {
+  match self {
+    :arrival(arrival) => arrival.at_ms
+    :release(release) => release.at_ms
+  }
+}
