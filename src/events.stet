@@ -2,11 +2,10 @@
 import error
 import json { Json }
 import server/http { Request, Response, SignedIn }
-import server/private_rows { Private }
 import server/verbs { Verbs }
 import ./access { Viewer }
 import ./network { Name, Route }
-import ./run { EventTime, Run }
+import ./run { EventTime, Run, hour_ms }
 import ./state { Call, CallKey, State, database }
 
 pub fn add_routes(edit router: http.Router<Text>) {
@@ -43,8 +42,13 @@ fn play(edit state: State, viewer: Viewer, id: Str, events: [Event]) -> List<Ans
   routes = viewer.open(state.routes.get(viewer.key(id)))
   for i, event in events {
     key: CallKey = (viewer.planner(), id, event.call())
+    at_ms = event.at_ms() else run.clock_ms
+
+    // The hour's totals are final.
+    if at_ms / hour_ms > run.hour() { state.save_run(viewer, id, run) }
+
     answer = {
-      run.move_clock(event.at_ms() else run.clock_ms)
+      run.move_clock(at_ms)
       match event {
         :arrival(arrival) => arrive(edit state, edit run, key, route_for(routes, arrival))
         :release(_) => release(edit state, edit run, key)
@@ -56,7 +60,7 @@ fn play(edit state: State, viewer: Viewer, id: Str, events: [Event]) -> List<Ans
     answers.push(answer)
   }
 
-  state.runs.put(viewer.key(id), Private(viewer.planner(), run))
+  state.save_run(viewer, id, run)
   answers
 }
 

@@ -13,6 +13,7 @@ import server/saved_state
 import ./access
 import ./accounts
 import ./events
+import ./figures
 import ./network_routes
 import ./run_routes
 import ./state { database }
@@ -26,6 +27,7 @@ fn add_routes(edit router: http.Router<Text>) {
   network_routes.add_routes(edit router)
   run_routes.add_routes(edit router)
   events.add_routes(edit router)
+  figures.add_routes(edit router)
   router.health("/healthz", () => true)
 }
 

@@ -12,6 +12,8 @@ pub type EventTime = Int where 0 <= it < max_hours * hour_ms
 
 pub data Run { network: Name, created_at: Moment, switch: Switch, clock_ms: EventTime = 0 }
 
+pub fn Run.hour(self) -> Int { @clock_ms / hour_ms }
+
 // An event from the past is refused, since the calls after it have already been routed.
 pub fn Run.move_clock(edit self, to_ms: EventTime) {
   if to_ms < @clock_ms {

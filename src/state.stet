@@ -2,9 +2,10 @@
 import server/private_rows { Private }
 import server/saved_state { Tx }
 import server/store
-import ./access
+import ./access { Viewer }
 import ./network { Network, Route }
 import ./run { Run }
+import ./switch { Counts }
 
 // A planner's id, and a run's.
 pub type RunKey = (Text, Text)
@@ -29,17 +30,30 @@ pub type State {
   // A run's routes never change, so they're kept apart from the row that each call rewrites.
   pub routes: store.Table<RunKey, Private<Map<Text, Route>>> = store.Table(),
   pub calls: store.Table<CallKey, Call, store.InMemory, CallIndexes> = store.Table(),
+
+  // By run and hour, each group's counts from the run's start to the end of that hour. So an hour's
+  // figures are a difference, and add up to the run's. An hour with no events may have no row.
+  pub totals: store.Table<(Text, Text, Int), Private<List<Counts>>> = store.Table(),
 }
 
 pub State is store.Tables
 
 pub const database = saved_state.Database<State>.new()
 
+// Saves a run that has had traffic, along with its totals for the hour that its clock is in.
+pub fn State.save_run(edit self, viewer: Viewer, id: Str, run: Run) {
+  planner = viewer.planner()
+  @runs.put((planner, id), Private(planner, run))
+  @totals.put((planner, id, run.hour()), Private(planner, run.switch.totals()))
+}
+
 pub fn State.remove_run(edit self, key: RunKey) {
-  State { networks: _, runs: _, routes: _, calls: _ } = self  // A new table has to be listed here.
+  // A new table has to be listed here.
+  State { networks: _, runs: _, routes: _, calls: _, totals: _ } = self
   @runs.remove(key)
   @routes.remove(key)
   _ = @calls.remove_range(:under(key))
+  _ = @totals.remove_range(:under(key))
 }
 
 // Deletes some of a removed planner's rows, and returns whether there may be more. The library
@@ -59,33 +73,23 @@ pub State is saved_state.Stored {
 
   fn rules(before: State, after: State, edit tx: Tx) {
     // A new table won't compile until it's listed here.
-    State { networks, runs, routes, calls } = after
+    State { networks, runs, routes, calls, totals } = after
     planner = copy tx.user_id
 
     only_own_rows = networks.all_changes(before.networks, (key, _, _) => key.0 == planner)
       and runs.all_changes(before.runs, (key, _, _) => key.0 == planner)
       and routes.all_changes(before.routes, (key, _, _) => key.0 == planner)
       and calls.all_changes(before.calls, (key, _, _) => key.0 == planner)
+      and totals.all_changes(before.totals, (key, _, _) => key.0 == planner)
     tx.guard_rule("a planner can change only their own rows", only_own_rows)
 
-    // This looks only at the planner's own rows, which the rule above makes the only ones to
-    // change.
     viewer = access.writer_for(tx)
-    var changed_runs = Set<Text>()
-    _ = runs.all_changes(before.runs, (key, _, _) => {
-      changed_runs.add(key.1)
-      true
-    })
+    changed_runs = after.runs_changed_since(before)
+    calls_match = changed_runs.all(id => after.calls_match_busy(viewer, id))
+    tx.guard_rule("each busy circuit is held by one call", calls_match)
 
-    _ = calls.all_changes(before.calls, (key, _, _) => {
-      changed_runs.add(key.1)
-      true
-    })
-
-    tx.guard_rule(
-      "each busy circuit is held by one call",
-      changed_runs.all(id => after.calls_match_busy(viewer, id)),
-    )
+    hours_add_up = changed_runs.all(id => after.hours_add_up(viewer, id))
+    tx.guard_rule("a run's hours add up to its totals", hours_add_up)
 
     tx.guard_rule(
       "a planner has at most 100 networks",
@@ -101,7 +105,22 @@ pub State is saved_state.Stored {
   }
 }
 
-fn State.calls_match_busy(self, viewer: access.Viewer, id: Str) -> Bool {
+// Returns the id of each run whose own row, calls or totals differ.
+fn State.runs_changed_since(self, before: State) -> Set<Text> {
+  var ids = Set<Text>()
+  _ = @runs.all_changes(before.runs, (key, _, _) => note(edit ids, key.1))
+  _ = @calls.all_changes(before.calls, (key, _, _) => note(edit ids, key.1))
+  _ = @totals.all_changes(before.totals, (key, _, _) => note(edit ids, key.1))
+  ids
+}
+
+// Returns true, so that `all_changes` goes on to the next row.
+fn note(edit ids: Set<Text>, id: Str) -> Bool {
+  ids.add(id)
+  true
+}
+
+fn State.calls_match_busy(self, viewer: Viewer, id: Str) -> Bool {
   in_progress = @calls.count_under(viewer.key(id))
   run = viewer.read(@runs.get(viewer.key(id))) else return in_progress == 0
   for i, trunk in run.switch.trunks {
@@ -109,4 +128,14 @@ fn State.calls_match_busy(self, viewer: access.Viewer, id: Str) -> Bool {
   }
 
   in_progress == run.switch.trunks.sum(trunk => Int(trunk.busy))
+}
+
+fn State.hours_add_up(self, viewer: Viewer, id: Str) -> Bool {
+  latest = @totals.all().under(viewer.key(id)).reversed().limit(1).values()
+  run = viewer.read(@runs.get(viewer.key(id))) else return latest.is_empty()
+  if latest is [totals] {
+    viewer.read(totals) == run.switch.totals()
+  } else {
+    run.switch.arrivals == 0
+  }
 }

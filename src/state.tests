@@ -19,8 +19,12 @@ fn run_with(calls: Size) -> Run {
   Run { network: "0", created_at: Moment.epoch(), switch }
 }
 
+fn save(edit state: State, planner: Str, id: Str, run: Run) {
+  state.save_run(access.writer_for(saved_state.fake_tx(planner, Moment.epoch())), id, run)
+}
+
 fn add_run(edit state: State, planner: Str, id: Str) {
-  state.runs.put((planner, id), Private(planner, run_with(1)))
+  save(edit state, planner, id, run_with(1))
   state.routes.put((planner, id), Private(planner, york.routes() catch _ { panic("it's valid") }))
   state.calls.put((planner, id, "first"), Call { group: 0 })
 }
@@ -47,20 +51,32 @@ test "a planner can change only their own runs" {
   expect not is_allowed("bo", state => state.runs.remove(("ann", "run")))
   expect not is_allowed("bo", state => state.routes.remove(("ann", "run")))
   expect not is_allowed("bo", state => state.calls.remove(("ann", "run", "first")))
+  expect not is_allowed("bo", state => state.totals.remove(("ann", "run", 0)))
 }
 
 test "each busy circuit is held by one call" {
   run: RunKey = ("ann", "run")
   second: CallKey = ("ann", "run", "second")
   expect is_allowed("ann", state => {
-    state.runs.put(run, Private("ann", run_with(2)))
+    save(edit state, "ann", "run", run_with(2))
     state.calls.put(second, Call { group: 0 })
   })
 
-  expect not is_allowed("ann", state => state.runs.put(run, Private("ann", run_with(2))))
+  expect not is_allowed("ann", state => save(edit state, "ann", "run", run_with(2)))
   expect not is_allowed("ann", state => state.calls.put(second, Call { group: each(0, 1) }))
   expect not is_allowed("ann", state => state.calls.remove(("ann", "run", "first")))
-  expect not is_allowed("ann", state => state.runs.remove(run))
+  expect not is_allowed("ann", state => {
+    state.runs.remove(run)
+    state.totals.remove(("ann", "run", 0))
+  })
+}
+
+test "a run's hours add up to its totals" {
+  (same, more) = (run_with(1).switch.totals(), run_with(2).switch.totals())
+  expect is_allowed("ann", state => state.totals.put(("ann", "run", 1), Private("ann", same)))
+  expect not is_allowed("ann", state => state.totals.put(("ann", "run", 1), Private("ann", more)))
+  expect not is_allowed("ann", state => state.totals.remove(("ann", "run", 0)))
+  expect not is_allowed("ann", state => state.totals.put(("ann", "gone", 0), Private("ann", same)))
 }
 
 test "a planner has at most 100 networks" {
@@ -80,4 +96,5 @@ test "a removed planner's rows are deleted, and nobody else's are" {
   expect state.runs.all().keys() == [("bo", "a"), ("bo", "b")]
   expect state.routes.all().keys() == [("bo", "a"), ("bo", "b")]
   expect state.calls.all().keys() == [("bo", "a", "first"), ("bo", "b", "first")]
+  expect state.totals.all().keys() == [("bo", "a", 0), ("bo", "b", 0)]
 }

@@ -15,6 +15,17 @@ pub data Counts {
 
 pub fn Counts.carried(self) -> Int { @first_choice_carried + @overflow_carried }
 
+// Returns what has happened since the same group's counts were `earlier`.
+pub fn Counts.since(self, earlier: Counts) -> Counts {
+  Counts {
+    first_choice_offered: @first_choice_offered - earlier.first_choice_offered,
+    first_choice_carried: @first_choice_carried - earlier.first_choice_carried,
+    overflow_offered: @overflow_offered - earlier.overflow_offered,
+    overflow_carried: @overflow_carried - earlier.overflow_carried,
+    blocked: @blocked - earlier.blocked,
+  }
+}
+
 // A trunk group in use.
 pub type Trunk {
   pub readonly group: Group,
@@ -39,6 +50,8 @@ pub fn Switch.new(groups: [Group]) -> Switch {
 
   Switch { trunks: groups.map(group => Trunk { group }) }
 }
+
+pub fn Switch.totals(self) -> List<Counts> { @trunks.map(trunk => trunk.counts) }
 
 // Routes a call. Returns the position of the group that carries it, or none if it's blocked.
 pub fn Switch.offer(edit self, route: Route) -> Size? {

@@ -1,0 +1,56 @@
+import server/scenarios
+import ./run { hour_ms }
+import ./scenes {
+  arrival_of, hours_of, new_run, north, planner, post_events, release_of, with_server,
+}
+
+with scenarios
+
+const header: Str = "hour,group,circuits,reserved,first_choice_offered,first_choice_carried,"
+  + "overflow_offered,overflow_carried,carried,blocked,blocking"
+
+test "a call counts in the hour that it arrives, however the events are batched" {
+  with_server(() => {
+    ann = planner("ann")
+    run = new_run(ann)
+    expect hours_of(ann, run) == [header]
+
+    events = [
+      arrival_of("a", "york", hour_ms),
+      arrival_of("b", "york"),
+      arrival_of("c", "york", 2 * hour_ms - 1),
+      arrival_of("d", "york", 2 * hour_ms),
+      arrival_of("e", "leeds"),
+      release_of("a", 4 * hour_ms),
+      arrival_of("f", "york"),
+    ]
+
+    for batch in events.chunks(each(1, 2, 7)) {
+      expect post_events(ann, run, batch).status() == 200
+    }
+
+    expect hours_of(ann, run) == [
+      header,
+      "0,direct,1,0,0,0,0,0,0,0,",
+      "0,tandem,3,2,0,0,0,0,0,0,",
+      "1,direct,1,0,3,1,0,0,1,1,0.333333",
+      "1,tandem,3,2,0,0,2,1,1,0,",
+      "2,direct,1,0,1,0,0,0,0,1,1.000000",
+      "2,tandem,3,2,1,1,1,0,1,0,0.000000",
+      "3,direct,1,0,0,0,0,0,0,0,",
+      "3,tandem,3,2,0,0,0,0,0,0,",
+      "4,direct,1,0,1,1,0,0,1,0,0.000000",
+      "4,tandem,3,2,0,0,0,0,0,0,",
+    ]
+  })
+}
+
+test "a group's name can't run as a spreadsheet's formula" {
+  with_server(() => {
+    ann = planner("ann")
+    expect ann.put("/networks/north", north.replace("direct", "=1+1")).status() == 204
+    run = new_run(ann)
+    _ = post_events(ann, run, [arrival_of("a", "york")])
+    expect hours_of(ann, run)[1] == "0,'=1+1,1,0,1,1,0,0,1,0,0.000000"
+  })
+}
