@@ -12,6 +12,7 @@ import server/private_rows
 import server/saved_state
 import ./access
 import ./accounts
+import ./board
 import ./events
 import ./figures
 import ./network_routes
@@ -28,6 +29,7 @@ fn add_routes(edit router: http.Router<Text>) {
   run_routes.add_routes(edit router)
   events.add_routes(edit router)
   figures.add_routes(edit router)
+  board.add_routes(edit router)
   router.health("/healthz", () => true)
 }
 
