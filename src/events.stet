@@ -4,12 +4,13 @@ import json { Json }
 import server/http { Request, Response, SignedIn }
 import server/verbs { Verbs }
 import ./access { Viewer }
+import ./generator_keys { session_or_key }
 import ./network { Name, Route }
 import ./run { EventTime, Run, hour_ms }
 import ./state { Call, CallKey, State, database }
 
 pub fn add_routes(edit router: http.Router<Text>) {
-  router.with(http.Options { max_body: 1 << 20 }, group => {
+  router.with(http.Options { max_body: 1 << 20, caller_kinds: session_or_key }, group => {
     group.write("POST /runs/:id/events", post)
   })
 }

@@ -15,6 +15,7 @@ import ./accounts
 import ./board
 import ./events
 import ./figures
+import ./generator_keys
 import ./network_routes
 import ./run_routes
 import ./state { database }
@@ -25,6 +26,7 @@ claim never uses private_rows.read_as except [access.viewer_for, access.writer_f
 
 fn add_routes(edit router: http.Router<Text>) {
   accounts.add_routes(edit router)
+  generator_keys.add_routes(edit router)
   network_routes.add_routes(edit router)
   run_routes.add_routes(edit router)
   events.add_routes(edit router)

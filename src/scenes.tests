@@ -60,3 +60,9 @@ pub fn hours_of(client: TestClient, run: Str) -> List<Text> {
   expect reply.status() == 200 and reply.header("content-type") == "text/csv; charset=utf-8"
   reply.body.trim_prefix("\u{feff}").lines().map(line => line.replace(`"`, ""))
 }
+
+// Returns a client that has a new key of this planner's.
+pub fn new_generator(owner: TestClient) -> TestClient {
+  made = owner.post("/keys", "label={owner.name}&password={owner.name}+password", :form)
+  as_user("{owner.name} generator").with_header("authorization", "Bearer {made.text_at("key")}")
+}
