@@ -3,7 +3,7 @@
 import error
 import server/http
 import server/private_rows { Private, Reader }
-import server/saved_state { Tx }
+import server/saved_state { Operator, Tx }
 
 // The planner whose rows a read or a change works with.
 pub check Viewer { reader: Reader }
@@ -19,6 +19,11 @@ pub fn writer_for(tx: Tx) -> Viewer {
   claim result.reader.owner == tx.user_id
 
   Viewer { reader: private_rows.read_as(tx.user_id) }
+}
+
+// Only background work has an Operator, so a route can't call this.
+pub fn viewer_for_job(_: Operator, planner: Str) -> Viewer {
+  Viewer { reader: private_rows.read_as(planner) }
 }
 
 pub fn Viewer.planner(self) -> Str { @reader.owner }

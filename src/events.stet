@@ -40,6 +40,10 @@ fn post(caller: SignedIn<Text>, request: Request, id: Str, batch: Batch) -> Resp
 
 fn play(edit state: State, viewer: Viewer, id: Str, events: [Event]) -> List<Answer> {
   var run = viewer.open(state.runs.get(viewer.key(id))), answers = List<Answer>()
+  if run.status() is not :open {
+    fail error.conflict("this run's traffic comes from its load", code: "run_is_seeded")
+  }
+
   routes = viewer.open(state.routes.get(viewer.key(id)))
   for i, event in events {
     key: CallKey = (viewer.planner(), id, event.call())

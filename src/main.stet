@@ -17,12 +17,17 @@ import ./events
 import ./figures
 import ./generator_keys
 import ./network_routes
+import ./playback
 import ./run_routes
 import ./state { database }
 
-// A private row can only be read for its owner, once they've signed in or in a change that's made
-// for them. That takes this claim and those in access.stet. It doesn't hide keys or counts.
-claim never uses private_rows.read_as except [access.viewer_for, access.writer_for]
+// A private row can only be read for its owner, once they've signed in or in a change or a job
+// that's for them. That takes this claim and those in access.stet. It doesn't hide keys or counts.
+claim never uses private_rows.read_as except [
+  access.viewer_for,
+  access.writer_for,
+  access.viewer_for_job,
+]
 
 fn add_routes(edit router: http.Router<Text>) {
   accounts.add_routes(edit router)
@@ -30,6 +35,7 @@ fn add_routes(edit router: http.Router<Text>) {
   network_routes.add_routes(edit router)
   run_routes.add_routes(edit router)
   events.add_routes(edit router)
+  playback.add_routes(edit router)
   figures.add_routes(edit router)
   board.add_routes(edit router)
   router.health("/healthz", () => true)

@@ -4,8 +4,8 @@ import server/request_search
 import server/scenarios { anonymous, day, wait }
 import server/two_worlds
 import ./scenes {
-  arrival_of, log_in, new_generator, new_run, north, planner, post_events, release_of, sign_up,
-  with_server,
+  arrival_of, log_in, new_generator, new_run, north, planner, post_events, release_of, rush_hour,
+  await_finish, sign_up, with_server,
 }
 
 with scenarios
@@ -17,6 +17,9 @@ fn set_up_customer(name: Str) -> Customer {
   run = new_run(owner, name)
   _ = post_events(owner, run, [arrival_of("{name} 1", "york"), arrival_of("{name} 2", "york")])
   _ = post_events(owner, run, [release_of("{name} 1", 4_000_000)])
+  seeded = new_run(owner, name)
+  _ = owner.post("{seeded}/load", rush_hour)
+  await_finish(owner, seeded)
   Customer {
     people: [owner, new_generator(owner)],
     leavers: [(spare, spare.new_request("POST", "/logout", ""))],

@@ -10,7 +10,23 @@ pub const max_hours = 744  // 31 days
 // Simulated time is in milliseconds since the run began.
 pub type EventTime = Int where 0 <= it < max_hours * hour_ms
 
-pub data Run { network: Name, created_at: Moment, switch: Switch, clock_ms: EventTime = 0 }
+// A run's traffic is either a seeded load, or else whatever events are posted to it.
+pub data Run {
+  network: Name,
+  created_at: Moment,
+  switch: Switch,
+  clock_ms: EventTime = 0,
+  load: Progress? = none,
+}
+
+pub data Progress is Json { seed: Int, hours: Size, hours_played: Size = 0 }
+
+pub type Status = open | playing | finished
+
+pub fn Run.status(self) -> Status {
+  load = @load else return :open
+  if load.hours_played < load.hours { :playing } else { :finished }
+}
 
 pub fn Run.hour(self) -> Int { @clock_ms / hour_ms }
 
@@ -23,6 +39,25 @@ pub fn Run.move_clock(edit self, to_ms: EventTime) {
   @clock_ms = to_ms
 }
 
+pub fn Run.begin_load(edit self, seed: Int, hours: Size) {
+  if @load is not none or @switch.arrivals > 0 or @clock_ms > 0 {
+    fail error.conflict("a load needs a run that has had no traffic", code: "run_has_traffic")
+  }
+
+  @load = Progress { seed, hours }
+}
+
+pub fn Run.has_played(self, hour: Size) -> Bool { @load is some(load) and hour < load.hours_played }
+
+// Records the load's next hour, which left the switch like this.
+pub fn Run.end_hour(edit self, hour: Size, take switch: Switch) {
+  require @load is some(load) and hour == load.hours_played < load.hours
+
+  if edit @load is some(load) { load.hours_played += 1 }
+  @clock_ms = (hour + 1) * hour_ms - 1
+  @switch = switch
+}
+
 // What clients are sent. It's a type of its own, so that a new stored field isn't sent by accident.
 pub data RunView is Json { run: Summary, groups: List<GroupView> }
 
@@ -30,6 +65,8 @@ pub data Summary is Json {
   id: Text,
   network: Text,
   created_at: Moment,
+  status: Status,
+  load: Progress?,
   clock_ms: Int,
   arrivals: Int,
   carried: Int,
@@ -55,6 +92,8 @@ pub fn Run.summary(self, id: Str) -> Summary {
     id,
     network: @network,
     created_at: @created_at,
+    status: @status(),
+    load: @load,
     clock_ms: @clock_ms,
     arrivals: @switch.arrivals,
     carried: @switch.trunks.sum(trunk => trunk.counts.carried()),

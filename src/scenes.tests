@@ -66,3 +66,12 @@ pub fn new_generator(owner: TestClient) -> TestClient {
   made = owner.post("/keys", "label={owner.name}&password={owner.name}+password", :form)
   as_user("{owner.name} generator").with_header("authorization", "Bearer {made.text_at("key")}")
 }
+
+// A load for "north": about 400 calls in three hours.
+pub const rush_hour: Str = `{"seed":7,"demands":[`
+  + `{"destination":"york","calls_per_hour":[100,200,0],"mean_hold_seconds":180},`
+  + `{"destination":"leeds","calls_per_hour":[30,40,30],"mean_hold_seconds":180}]}`
+
+pub fn await_finish(client: TestClient, run: Str) {
+  expect scenarios.becomes_true(5m, () => client.get(run).text_at("run.status") == "finished")
+}

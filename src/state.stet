@@ -3,6 +3,7 @@ import server/private_rows { Private }
 import server/saved_state { Tx }
 import server/store
 import ./access { Viewer }
+import ./load { Load }
 import ./network { Network, Route }
 import ./run { Run }
 import ./switch { Counts }
@@ -27,8 +28,11 @@ pub type State {
   pub networks: store.Table<(Text, Text), Private<Network>> = store.Table(),  // by name
   pub runs: store.Table<RunKey, Private<Run>> = store.Table(),
 
-  // A run's routes never change, so they're kept apart from the row that each call rewrites.
+  // A run's routes and load never change, so they're kept apart from the row that each call
+  // rewrites.
   pub routes: store.Table<RunKey, Private<Map<Text, Route>>> = store.Table(),
+  pub loads: store.Table<RunKey, Private<Load>> = store.Table(),
+
   pub calls: store.Table<CallKey, Call, store.InMemory, CallIndexes> = store.Table(),
 
   // By run and hour, each group's counts from the run's start to the end of that hour. So an hour's
@@ -49,9 +53,10 @@ pub fn State.save_run(edit self, viewer: Viewer, id: Str, run: Run) {
 
 pub fn State.remove_run(edit self, key: RunKey) {
   // A new table has to be listed here.
-  State { networks: _, runs: _, routes: _, calls: _, totals: _ } = self
+  State { networks: _, runs: _, routes: _, loads: _, calls: _, totals: _ } = self
   @runs.remove(key)
   @routes.remove(key)
+  @loads.remove(key)
   _ = @calls.remove_range(:under(key))
   _ = @totals.remove_range(:under(key))
 }
@@ -70,15 +75,17 @@ pub fn State.remove_planner(edit self, edit tx: Tx, _planner: Str) -> Bool {
 
 pub State is saved_state.Stored {
   keeps_members = true
+  keeps_jobs = true
 
   fn rules(before: State, after: State, edit tx: Tx) {
     // A new table won't compile until it's listed here.
-    State { networks, runs, routes, calls, totals } = after
+    State { networks, runs, routes, loads, calls, totals } = after
     planner = copy tx.user_id
 
     only_own_rows = networks.all_changes(before.networks, (key, _, _) => key.0 == planner)
       and runs.all_changes(before.runs, (key, _, _) => key.0 == planner)
       and routes.all_changes(before.routes, (key, _, _) => key.0 == planner)
+      and loads.all_changes(before.loads, (key, _, _) => key.0 == planner)
       and calls.all_changes(before.calls, (key, _, _) => key.0 == planner)
       and totals.all_changes(before.totals, (key, _, _) => key.0 == planner)
     tx.guard_rule("a planner can change only their own rows", only_own_rows)
@@ -123,6 +130,8 @@ fn note(edit ids: Set<Text>, id: Str) -> Bool {
 fn State.calls_match_busy(self, viewer: Viewer, id: Str) -> Bool {
   in_progress = @calls.count_under(viewer.key(id))
   run = viewer.read(@runs.get(viewer.key(id))) else return in_progress == 0
+  if run.load is not none { return in_progress == 0 }  // A load's calls aren't stored.
+
   for i, trunk in run.switch.trunks {
     if trunk.busy != @calls.count_by(it => it.carrier, (viewer.planner(), id, i)) { return false }
   }

@@ -1,5 +1,6 @@
 // These tests break each rule in `State.rules` on purpose. The routes never do, so nothing else
 // would notice if a rule were weakened or removed.
+import ./load { Demand }
 import ./network { Destination, Group }
 import ./switch { Switch }
 
@@ -51,6 +52,9 @@ test "a planner can change only their own runs" {
   expect not is_allowed("bo", state => state.runs.remove(("ann", "run")))
   expect not is_allowed("bo", state => state.routes.remove(("ann", "run")))
   expect not is_allowed("bo", state => state.calls.remove(("ann", "run", "first")))
+  demand = Demand { destination: "york", calls_per_hour: [1], mean_hold_seconds: 1 }
+  load = Private("ann", Load { seed: 0, demands: [demand] })
+  expect not is_allowed("bo", state => state.loads.put(("ann", "run"), load))
   expect not is_allowed("bo", state => state.totals.remove(("ann", "run", 0)))
 }
 

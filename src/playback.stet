@@ -1,0 +1,124 @@
+// Plays seeded loads in the background. Each is a saved job, and not one of server/work_queue's,
+// so that a load that was accepted is still finished after a restart.
+import cores
+import error
+import json { Json }
+import tasks
+import server/http { Accepted, Reply, Request, Response, SignedIn }
+import server/jobs
+import server/private_rows { Private }
+import server/rules
+import server/saved_state { Operator, Tx }
+import server/verbs { Verbs }
+import ./access
+import ./generator_keys { session_or_key }
+import ./load { Load }
+import ./network { Route, invalid }
+import ./run { Run }
+import ./simulation { Simulation }
+import ./state { State, database }
+import ./switch { Switch }
+
+pub fn add_routes(edit router: http.Router<Text>) {
+  router.with(http.Options { max_body: 8 << 20, cpu: 1s, caller_kinds: session_or_key }, group => {
+    // allow(mass-assignment): a Load is just what its generator sent.
+    group.write("POST /runs/:id/load", post_load)
+  })
+
+  database.background(edit router, operator => {
+    Playbacks {}.run_calls(database, :exact, job => play(operator, job.value), job_options)
+  })
+}
+
+data Playback { planner: Text, run: Text }
+Playback is Json { is_saved = true }
+
+data Playbacks {}
+
+Playbacks is jobs.Queue {
+  name = "playbacks"
+  Value = Playback
+}
+
+// One planner's loads leave room for others'. The largest load needs a small part of these times.
+const job_options = jobs.Options {
+  max_concurrent: 4,
+  max_concurrent_per_owner: 2,
+  waits: [1s, 10s, 1m],
+  give_up: :not_ever,
+  try_timeout: 30m,
+  limits: tasks.Limits { cpu: :total(10m) },
+}
+
+fn post_load(caller: SignedIn<Text>, request: Request, id: Str, load: Load) -> Response {
+  load.check()
+  database.write(request, caller, (state, tx) => {
+    viewer = access.writer_for(tx)
+    var run = viewer.open(state.runs.get(viewer.key(id)))
+    _ = routes_of(load, viewer.open(state.routes.get(viewer.key(id))))
+    run.begin_load(load.seed, load.hours())
+    queue(edit state, edit tx, id, run, load)
+    Accepted(run.summary(id)).respond()
+  })
+}
+
+fn queue(edit state: State, edit tx: Tx, id: Str, run: Run, load: Load) {
+  planner = copy tx.user_id
+  state.runs.put((planner, id), Private(planner, run))
+  state.loads.insert((planner, id), Private(planner, load))
+  Playbacks {}.add(edit tx, planner, Playback { planner, run: id })
+}
+
+// Returns the route for each of the load's demands.
+fn routes_of(load: Load, routes: Map<Text, Route>) -> List<Route> {
+  var found = List<Route>()
+  for i, demand in load.demands {
+    route = routes.get(demand.destination)
+      else fail invalid("demands[{i}].destination", "isn't in the network")
+    found.push(route)
+  }
+
+  found
+}
+
+data Inputs { run: Run, load: Load, routes: List<Route> }
+
+// Returns none if the run has been deleted.
+fn inputs_of(operator: Operator, playback: Playback) -> Inputs? {
+  (state, viewer) = (database.state(), access.viewer_for_job(operator, playback.planner))
+  key = viewer.key(playback.run)
+  run = try viewer.read(state.runs.get(key))
+  load = viewer.open(state.loads.get(key))
+  Inputs { run, load, routes: routes_of(load, viewer.open(state.routes.get(key))) }
+}
+
+// The calls in progress aren't saved. After a restart, playing the saved hours again from the seed
+// brings them back.
+fn play(operator: Operator, playback: Playback) {
+  Inputs { run, load, routes } = inputs_of(operator, playback) else return
+  var simulation = Simulation(run.switch.trunks.map(trunk => trunk.group))
+  for hour in 0..load.hours() {
+    simulation = cores.compute(() => simulation.after_hour(load, routes, hour))
+      else fail error.unavailable("the playback was interrupted")
+    if not run.has_played(hour) and not save_hour(operator, playback, hour, simulation.switch) {
+      return
+    }
+  }
+}
+
+// Returns false if the run has been deleted.
+fn save_hour(operator: Operator, playback: Playback, hour: Size, switch: Switch) -> Bool {
+  database.change(rules.no_caller(), (state, tx) => {
+    tx.act_for(operator, playback.planner)
+    viewer = access.writer_for(tx)
+    var run = viewer.read(state.runs.get(viewer.key(playback.run))) else return false
+
+    // An earlier try's save can land after this try has begun.
+    if not run.has_played(hour) {
+      run.end_hour(hour, switch)
+      state.save_run(viewer, playback.run, run)
+    }
+
+    true
+  })
+}
