@@ -18,6 +18,7 @@ import ./figures
 import ./generator_keys
 import ./network_routes
 import ./playback
+import ./replays
 import ./run_routes
 import ./state { database }
 
@@ -36,6 +37,7 @@ fn add_routes(edit router: http.Router<Text>) {
   run_routes.add_routes(edit router)
   events.add_routes(edit router)
   playback.add_routes(edit router)
+  replays.add_routes(edit router)
   figures.add_routes(edit router)
   board.add_routes(edit router)
   router.health("/healthz", () => true)

@@ -20,6 +20,7 @@ fn set_up_customer(name: Str) -> Customer {
   seeded = new_run(owner, name)
   _ = owner.post("{seeded}/load", rush_hour)
   await_finish(owner, seeded)
+  _ = owner.post("{seeded}/replays", `{"reserved":{"direct":1}}`)
   Customer {
     people: [owner, new_generator(owner)],
     leavers: [(spare, spare.new_request("POST", "/logout", ""))],

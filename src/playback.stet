@@ -62,7 +62,8 @@ fn post_load(caller: SignedIn<Text>, request: Request, id: Str, load: Load) -> R
   })
 }
 
-fn queue(edit state: State, edit tx: Tx, id: Str, run: Run, load: Load) {
+// Saves a run that has begun its load, along with the job that plays it.
+pub fn queue(edit state: State, edit tx: Tx, id: Str, run: Run, load: Load) {
   planner = copy tx.user_id
   state.runs.put((planner, id), Private(planner, run))
   state.loads.insert((planner, id), Private(planner, load))
@@ -96,7 +97,7 @@ fn inputs_of(operator: Operator, playback: Playback) -> Inputs? {
 // brings them back.
 fn play(operator: Operator, playback: Playback) {
   Inputs { run, load, routes } = inputs_of(operator, playback) else return
-  var simulation = Simulation(run.switch.trunks.map(trunk => trunk.group))
+  var simulation = Simulation(run.switch.groups())
   for hour in 0..load.hours() {
     simulation = cores.compute(() => simulation.after_hour(load, routes, hour))
       else fail error.unavailable("the playback was interrupted")

@@ -17,6 +17,7 @@ pub data Run {
   switch: Switch,
   clock_ms: EventTime = 0,
   load: Progress? = none,
+  replay_of: Text? = none,  // the id of a run that may since have been deleted
 }
 
 pub data Progress is Json { seed: Int, hours: Size, hours_played: Size = 0 }
@@ -67,6 +68,7 @@ pub data Summary is Json {
   created_at: Moment,
   status: Status,
   load: Progress?,
+  replay_of: Text?,
   clock_ms: Int,
   arrivals: Int,
   carried: Int,
@@ -94,6 +96,7 @@ pub fn Run.summary(self, id: Str) -> Summary {
     created_at: @created_at,
     status: @status(),
     load: @load,
+    replay_of: @replay_of,
     clock_ms: @clock_ms,
     arrivals: @switch.arrivals,
     carried: @switch.trunks.sum(trunk => trunk.counts.carried()),

@@ -51,6 +51,7 @@ pub fn Switch.new(groups: [Group]) -> Switch {
   Switch { trunks: groups.map(group => Trunk { group }) }
 }
 
+pub fn Switch.groups(self) -> List<Group> { @trunks.map(trunk => trunk.group) }
 pub fn Switch.totals(self) -> List<Counts> { @trunks.map(trunk => trunk.counts) }
 
 // Routes a call. Returns the position of the group that carries it, or none if it's blocked.

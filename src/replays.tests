@@ -1,0 +1,63 @@
+import server/scenarios { TestClient }
+import ./scenes { await_finish, hours_of, new_run, planner, rush_hour, with_server }
+
+with scenarios
+
+fn finished_run(client: TestClient) -> Text {
+  run = new_run(client)
+  _ = client.post("{run}/load", rush_hour)
+  await_finish(client, run)
+  run
+}
+
+fn replayed(client: TestClient, run: Str, changes: Str) -> Text {
+  replay = "/runs/{client.post("{run}/replays", changes).text_at("run.id")}"
+  await_finish(client, replay)
+  replay
+}
+
+// Returns each hour's and group's first_choice_offered.
+fn offered(client: TestClient, run: Str) -> List<Text?> {
+  hours_of(client, run).map(line => line.split(',').get(4).map(cell => copy cell))
+}
+
+test "a replay with no changes has the same figures, even once the network is gone" {
+  with_server(() => {
+    ann = planner("ann")
+    run = finished_run(ann)
+    expect ann.delete("/networks/north").status() == 204
+    replay = replayed(ann, run, "\{}")
+    expect hours_of(ann, replay) == hours_of(ann, run)
+    expect "/runs/{ann.get(replay).text_at("run.replay_of")}" == run
+  })
+}
+
+test "without its reservation, the tandem is offered the same calls and blocks more of them" {
+  with_server(() => {
+    ann = planner("ann")
+    run = finished_run(ann)
+    protected = ann.get(run)
+    replay = replayed(ann, run, `{"reserved":{"tandem":0}}`)
+    exposed = ann.get(replay)
+
+    expect exposed.int_at("groups.1.reserved") == 0 and ann.get(run).body == protected.body
+    expect offered(ann, replay) == offered(ann, run)
+    expect exposed.int_at("groups.1.blocked") > protected.int_at("groups.1.blocked")
+    expect exposed.int_at("groups.0.blocked") < protected.int_at("groups.0.blocked")
+  })
+}
+
+test "a replay needs a seeded run, and reservations that fit its groups" {
+  with_server(() => {
+    ann = planner("ann")
+    expect ann.post("{new_run(ann)}/replays", "\{}").text_at("error") == "no_load"
+
+    run = finished_run(ann)
+    for changes in [`{"reserved":{"tandem":4}}`, `{"reserved":{"tandom":1}}`] {
+      expect ann.post("{run}/replays", changes).status() == 400
+    }
+
+    expect ann.get("/runs").int_at("runs.size") == 2
+    expect ann.post("{run}/replays", `{"reserved":{"tandem":3}}`).status() == 201
+  })
+}
