@@ -2,6 +2,7 @@
 import error
 import json { Json }
 import server/http { Created, Reply, Request, Response, SignedIn }
+import server/jobs
 import server/private_rows { Private }
 import server/verbs { Verbs }
 import ./access
@@ -15,6 +16,17 @@ pub fn add_routes(edit router: http.Router<Text>) {
   router.read("GET /runs", list)
   router.read("GET /runs/:id", show)
   router.write("DELETE /runs/:id", delete)
+
+  database.background(edit router, operator => {
+    jobs.when_due(
+      database,
+      state => state.discarded.times(it => it.next_sweep),
+      (state, tx, key) => {
+        tx.act_for(operator, key.0)
+        state.sweep_calls(key)
+      },
+    )
+  })
 }
 
 data NewRun is Json { network: Name }
@@ -56,7 +68,7 @@ fn delete(caller: SignedIn<Text>, request: Request, id: Str) -> Response {
   database.write(request, caller, (state, tx) => {
     key = access.writer_for(tx).key(id)
     if not state.runs.has(key) { fail error.not_found() }
-    state.remove_run(key)
+    state.remove_run(key, tx.now)
     http.empty(204)
   })
 }

@@ -1,5 +1,5 @@
-import server/scenarios
-import ./scenes { new_run, north, planner, with_server }
+import server/scenarios { kill, start, stored_rows, wait }
+import ./scenes { arrival_of, new_run, north, planner, post_events, with_server }
 
 with scenarios
 
@@ -39,5 +39,27 @@ test "a planner has at most 100 runs" {
     expect ann.post("/runs", `{"network":"north"}`).status() == 409
     expect ann.delete(first).status() == 204
     _ = new_run(ann)
+  })
+}
+
+test "a deleted run's calls are swept away, even after a crash or once its planner has left" {
+  set_time_limit(2m)
+  with_server(() => {
+    (ann, bo) = (planner("ann"), planner("bo"))
+    expect ann.put("/networks/north", north.replace(`"circuits":1`, `"circuits":9000`)).status()
+      == 204
+    run = new_run(ann)
+    for batch in 0..3 {
+      var events = List<Text>()
+      for i in 0..700 { events.push(arrival_of("{batch} {i}", "york")) }
+      expect post_events(ann, run, events).status() == 200
+    }
+
+    _ = post_events(bo, new_run(bo), [arrival_of("kept", "york")])
+    expect ann.delete(if each(true, false) { run } else { "/me" }).status() == 204
+    kill()
+    start([])
+    wait(1m)
+    expect stored_rows("calls").size == 1 and stored_rows("discarded").is_empty()
   })
 }

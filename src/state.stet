@@ -23,6 +23,15 @@ pub CallIndexes is store.Indexes<CallKey, Call> {
   fn add_keys(edit self, key: CallKey, call: Call) { @carrier.add((key.0, key.1, call.group)) }
 }
 
+// A deleted run that still has calls to remove.
+pub data Discarded { next_sweep: Moment }
+
+pub data DiscardedIndexes { next_sweep: store.Due }
+
+pub DiscardedIndexes is store.Indexes<RunKey, Discarded> {
+  fn add_keys(edit self, _key: RunKey, run: Discarded) { @next_sweep.add(run.next_sweep) }
+}
+
 // Every key begins with the id of the planner who owns the row.
 pub type State {
   pub networks: store.Table<(Text, Text), Private<Network>> = store.Table(),  // by name
@@ -34,6 +43,7 @@ pub type State {
   pub loads: store.Table<RunKey, Private<Load>> = store.Table(),
 
   pub calls: store.Table<CallKey, Call, store.InMemory, CallIndexes> = store.Table(),
+  pub discarded: store.Table<RunKey, Discarded, store.InMemory, DiscardedIndexes> = store.Table(),
 
   // By run and hour, each group's counts from the run's start to the end of that hour. So an hour's
   // figures are a difference, and add up to the run's. An hour with no events may have no row.
@@ -51,21 +61,32 @@ pub fn State.save_run(edit self, viewer: Viewer, id: Str, run: Run) {
   @totals.put((planner, id, run.hour()), Private(planner, run.switch.totals()))
 }
 
-pub fn State.remove_run(edit self, key: RunKey) {
+// A run can have too many calls for one change, so they're left to `sweep_calls`.
+pub fn State.remove_run(edit self, key: RunKey, now: Moment) {
   // A new table has to be listed here.
-  State { networks: _, runs: _, routes: _, loads: _, calls: _, totals: _ } = self
+  State { networks: _, runs: _, routes: _, loads: _, calls: _, discarded: _, totals: _ } = self
   @runs.remove(key)
   @routes.remove(key)
   @loads.remove(key)
-  _ = @calls.remove_range(:under(key))
   _ = @totals.remove_range(:under(key))
+  if @calls.count_under(key) > 0 { @discarded.put(key, Discarded { next_sweep: now }) }
+}
+
+// Removes the next batch of a discarded run's calls.
+pub fn State.sweep_calls(edit self, key: RunKey) {
+  _ = @calls.remove_range(:under(key), limit: 1_000)
+  if @calls.count_under(key) == 0 {
+    @discarded.remove(key)
+  } else {
+    _ = @discarded.update(key, run => { run.next_sweep += 1ms })
+  }
 }
 
 // Deletes some of a removed planner's rows, and returns whether there may be more. The library
 // calls it as that planner.
 pub fn State.remove_planner(edit self, edit tx: Tx, _planner: Str) -> Bool {
   if @runs.all().under(tx.user_id).limit(1).keys() is [key] {
-    @remove_run(key)
+    @remove_run(key, tx.now)
     return true
   }
 
@@ -79,7 +100,7 @@ pub State is saved_state.Stored {
 
   fn rules(before: State, after: State, edit tx: Tx) {
     // A new table won't compile until it's listed here.
-    State { networks, runs, routes, loads, calls, totals } = after
+    State { networks, runs, routes, loads, calls, discarded, totals } = after
     planner = copy tx.user_id
 
     only_own_rows = networks.all_changes(before.networks, (key, _, _) => key.0 == planner)
@@ -87,8 +108,10 @@ pub State is saved_state.Stored {
       and routes.all_changes(before.routes, (key, _, _) => key.0 == planner)
       and loads.all_changes(before.loads, (key, _, _) => key.0 == planner)
       and calls.all_changes(before.calls, (key, _, _) => key.0 == planner)
+      and discarded.all_changes(before.discarded, (key, _, _) => key.0 == planner)
       and totals.all_changes(before.totals, (key, _, _) => key.0 == planner)
-    tx.guard_rule("a planner can change only their own rows", only_own_rows)
+    kept_own_rows = tx.keeps_rule("a planner can change only their own rows", only_own_rows)
+    proved require kept_own_rows
 
     viewer = access.writer_for(tx)
     changed_runs = after.runs_changed_since(before)
@@ -129,7 +152,8 @@ fn note(edit ids: Set<Text>, id: Str) -> Bool {
 
 fn State.calls_match_busy(self, viewer: Viewer, id: Str) -> Bool {
   in_progress = @calls.count_under(viewer.key(id))
-  run = viewer.read(@runs.get(viewer.key(id))) else return in_progress == 0
+  run = viewer.read(@runs.get(viewer.key(id)))
+    else return in_progress == 0 or @discarded.has(viewer.key(id))
   if run.load is not none { return in_progress == 0 }  // A load's calls aren't stored.
 
   for i, trunk in run.switch.trunks {

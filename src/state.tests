@@ -48,10 +48,12 @@ test "a planner can change only their own networks" {
 }
 
 test "a planner can change only their own runs" {
-  expect is_allowed("ann", state => state.remove_run(("ann", "run")))
+  expect is_allowed("ann", state => state.remove_run(("ann", "run"), Moment.epoch()))
   expect not is_allowed("bo", state => state.runs.remove(("ann", "run")))
   expect not is_allowed("bo", state => state.routes.remove(("ann", "run")))
   expect not is_allowed("bo", state => state.calls.remove(("ann", "run", "first")))
+  sweep = Discarded { next_sweep: Moment.epoch() }
+  expect not is_allowed("bo", state => state.discarded.put(("ann", "run"), sweep))
   demand = Demand { destination: "york", calls_per_hour: [1], mean_hold_seconds: 1 }
   load = Private("ann", Load { seed: 0, demands: [demand] })
   expect not is_allowed("bo", state => state.loads.put(("ann", "run"), load))
@@ -96,6 +98,7 @@ test "a removed planner's rows are deleted, and nobody else's are" {
   }
 
   while state.remove_planner(edit tx, "ann") {}
+  for key in state.discarded.all().keys() { state.sweep_calls(key) }
   expect state.networks.all().keys() == [("bo", "0")]
   expect state.runs.all().keys() == [("bo", "a"), ("bo", "b")]
   expect state.routes.all().keys() == [("bo", "a"), ("bo", "b")]
