@@ -1,0 +1,141 @@
+#!/usr/bin/env python3
+"""Sends the built server the largest input that each route allows, and prints how long it took."""
+import csv
+import io
+import json
+import os
+import subprocess
+import time
+import urllib.request
+
+GROUPS, CIRCUITS, DESTINATIONS, ALTERNATES, HOURS = 200, 500, 1000, 20, 744
+token = None
+
+
+def start():
+    server = subprocess.Popen([os.environ["PROGRAM"]], stdout=subprocess.PIPE)
+    assert server.stdout.readline(), "the server didn't start"
+    return server
+
+
+def send(method, path, body=None):
+    headers = {"content-type": "application/json"}
+    if token:
+        headers["authorization"] = f"Bearer {token}"
+    data = None if body is None else json.dumps(body).encode()
+    request = urllib.request.Request(os.environ["URL"] + path, data, headers, method=method)
+    return urllib.request.urlopen(request, timeout=120)
+
+
+def call(method, path, body=None):
+    return json.loads(send(method, path, body).read() or "null")
+
+
+def timed(label, work):
+    began = time.monotonic()
+    result = work()
+    print(f"{label}: {time.monotonic() - began:.2f} s", flush=True)
+    return result
+
+
+def name(kind, number):
+    return f"{kind}{number}".ljust(64, "x")
+
+
+def define_network():
+    groups = [{"name": name("g", g), "circuits": CIRCUITS, "reserved": 5} for g in range(GROUPS)]
+    destinations = [
+        {
+            "name": name("d", d),
+            "first_choice": name("g", d % GROUPS),
+            "alternates": [name("g", (d + step) % GROUPS) for step in range(1, ALTERNATES + 1)],
+        }
+        for d in range(DESTINATIONS)
+    ]
+    call("PUT", "/networks/largest", {"groups": groups, "destinations": destinations})
+
+
+def new_run():
+    return "/runs/" + call("POST", "/runs", {"network": "largest"})["run"]["id"]
+
+
+def post_arrivals(run, first, at_ms):
+    events = [
+        {"type": "arrival", "call": name("c", first + d), "destination": name("d", d),
+         "at_ms": at_ms(d)}
+        for d in range(DESTINATIONS)
+    ]
+    call("POST", run + "/events", {"events": events})
+
+
+def check_hours(run, hours):
+    """Checks that the CSV is whole, and adds up to the run's totals."""
+    text = timed("download the CSV", lambda: send("GET", run + "/hours.csv").read())
+    rows = list(csv.DictReader(io.StringIO(text.decode("utf-8-sig"))))
+    totals = call("GET", run)["run"]
+    assert len(rows) == hours * GROUPS
+    assert sum(int(row["first_choice_offered"]) for row in rows) == totals["arrivals"]
+    assert sum(int(row["carried"]) for row in rows) == totals["carried"]
+    assert sum(int(row["blocked"]) for row in rows) == totals["blocked"]
+
+
+def fill_every_circuit():
+    run = new_run()
+    timed("a batch over every hour", lambda: post_arrivals(run, 0, lambda d: min(d, 743) * 3600000))
+    timed("100 more batches", lambda: [post_arrivals(run, n * 1000, lambda _: None)
+                                       for n in range(1, 101)])
+    shown = call("GET", run)
+    assert all(group["busy"] == CIRCUITS for group in shown["groups"])
+    assert shown["run"]["blocked"] == 1000
+    check_hours(run, HOURS)
+    timed("delete 100,000 calls", lambda: call("DELETE", run))
+
+
+def post_largest_load():
+    """About 50 million calls that overload the network, with a million in the first hour."""
+    rates = [1000] + [65] * (HOURS - 1)
+    demands = [
+        {"destination": name("d", d), "calls_per_hour": rates, "mean_hold_seconds": 6000}
+        for d in range(DESTINATIONS)
+    ]
+    run = new_run()
+    timed("post the load", lambda: call("POST", run + "/load", {"seed": 1, "demands": demands}))
+    return run
+
+
+def watch(run, hours):
+    """Follows the run's board until it has played this many hours."""
+    with send("GET", run + "/board") as board:
+        for line in board:
+            if line.startswith(b"data:"):
+                shown = json.loads(line[5:])
+                if shown["run"]["load"]["hours_played"] >= hours:
+                    return shown
+    raise AssertionError("the board ended early")
+
+
+server = start()
+try:
+    token = call("POST", "/join", {"name": "ann", "password": "a long password"})["token"]
+    timed("define the network", define_network)
+    fill_every_circuit()
+
+    seeded = post_largest_load()
+    replay = "/runs/" + timed("replay it", lambda: call("POST", seeded + "/replays", {}))["run"]["id"]
+
+    # Live requests are answered while both are still playing.
+    live = new_run()
+    timed("a batch meanwhile", lambda: post_arrivals(live, 0, lambda _: None))
+    assert call("GET", seeded)["run"]["status"] == "playing"
+
+    watch(seeded, 20)
+    server.kill()
+    server.wait()
+    server = timed("restart", start)
+    finished = timed("play both loads", lambda: [watch(run, HOURS) for run in (seeded, replay)])
+    assert finished[0]["groups"] == finished[1]["groups"]
+    assert finished[0]["run"]["arrivals"] > 49_000_000 and finished[0]["run"]["blocked"] > 0
+    check_hours(seeded, HOURS)
+finally:
+    server.kill()
+    server.wait()
