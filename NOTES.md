@@ -17,3 +17,25 @@
 5. Every arrival ends up either carried on exactly one group or counted as blocked.
 6. Replaying a seed offers the very same calls, whatever the reservations are.
 7. Nobody sees or changes another planner's networks and runs.
+
+## Other rules that a user would notice
+- A route that lists a group twice is refused when it's defined, and so is a reservation that's larger
+  than its group. A group may have no circuits, as for an outage.
+- Changing or deleting a network doesn't affect its runs, or their replays.
+- A run takes posted events or one load, never both. A posted run stays open until it's deleted, and
+  can't be replayed: post its trace to a new run.
+- Releasing a call that was blocked, is unknown or was already released frees nothing, and isn't an
+  error, since a trace can't know what this run blocked. It does move the clock.
+- An arrival with the id of a call in progress is refused. An id is free again once its call has been
+  released or blocked.
+- Posted events with the same time happen in the order that they're sent. In a load, a release comes
+  before an arrival in the same millisecond.
+- A call counts in the hour that it arrives. Hours count from 0, and the CSV has each one up to the
+  run's clock, even if it was quiet or isn't over.
+- A load starts with every circuit idle, so its first hour blocks a little less than a steady one. It
+  ends with the calls that are then in progress still counted as busy.
+- The same seed gives the same calls only with the same demands, in the same order.
+- A board moves once for each posted batch or each hour of a load, and may skip to the latest state.
+  It ends when its run is deleted. It needs the planner's token in a header.
+- In the CSV, a group's name gets a leading ' if a spreadsheet would run it or read it as a number.
+- Deleting an account deletes its networks and runs, and ends its keys.
