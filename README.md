@@ -45,7 +45,9 @@ run=$(new_run)
 curl -s $api/runs/$run/load -H "$generator" --json '{"seed": 7, "demands": [
   {"destination": "york", "calls_per_hour": [400, 700], "mean_hold_seconds": 180},
   {"destination": "leeds", "calls_per_hour": [350, 400], "mean_hold_seconds": 180}]}'
-curl -sN --max-time 1 $api/runs/$run/board -H "$planner"
+curl -sN --max-time 1 $api/runs/$run/board -H "$planner" | while read -r line; do
+  if [ "$line" = "event: changed" ]; then curl -s $api/runs/$run -H "$planner"; fi
+done
 curl -s $api/runs/$run/hours.csv -H "$planner"
 
 replay=$(curl -s $api/runs/$run/replays -H "$planner" --json '{"reserved": {"tandem": 0}}' | field '["run"]["id"]')
@@ -64,7 +66,7 @@ curl -s $api/runs/$replay/hours.csv -H "$planner"
 | `POST /runs/:id/events` * | Route a batch of arrivals and releases, all or none. `at_ms` is simulated time since the run began, and defaults to the run's clock |
 | `POST /runs/:id/load` * | Play Poisson arrivals with exponential holding times, in the background. The run's `status` goes from `open` to `playing` to `finished` |
 | `POST /runs/:id/replays` | Play a seeded run again as a new one, with the reservations that you name changed |
-| `GET /runs/:id/board` | Server-sent `board` events, each with the body of `GET /runs/:id` |
+| `GET /runs/:id/board` | A server-sent `changed` event at once, and whenever the run changes. At each, a wall board reads `GET /runs/:id` |
 | `GET /runs/:id/hours.csv` | A row for each hour and group |
 
 To retry a write safely, send it with an `Idempotency-Key` header. An error has a code in `error`, a

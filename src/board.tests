@@ -1,22 +1,30 @@
-import server/scenarios
+import server/scenarios { OpenStream, Reply, TestClient }
 import ./scenes { arrival_of, new_run, planner, post_events, release_of, with_server }
 
 with scenarios
+
+// Does as a wall board does: waits to be told of a change, and reads the run.
+fn next_board(client: TestClient, run: Str, board: OpenStream) -> Reply {
+  expect board.next(2s).header("event") == "changed"
+  client.get(run)
+}
 
 test "a board shows occupancy and blocked calls as they change, until its run is deleted" {
   with_server(() => {
     ann = planner("ann")
     (run, other) = (new_run(ann), new_run(ann))
     board = ann.stream("{run}/board")
-    opening = board.next(2s)
-    expect opening.header("event") == "board" and opening.body == ann.get(run).body
+    expect next_board(ann, run, board).int_at("run.arrivals") == 0
 
     _ = post_events(ann, run, ["a", "b", "c"].map(call => arrival_of(call, "york")))
-    full = board.next(2s)
+    full = next_board(ann, run, board)
     expect ["0.busy", "1.busy", "0.blocked"].map(at => full.int_at("groups.{at}")) == [1, 1, 1]
 
     _ = post_events(ann, run, [release_of("b")])
-    expect board.next(2s).int_at("groups.1.busy") == 0
+    expect next_board(ann, run, board).int_at("groups.1.busy") == 0
+
+    _ = post_events(ann, run, [arrival_of("brief", "leeds"), release_of("brief")])
+    expect next_board(ann, run, board).int_at("groups.1.first_choice_carried") == 1
 
     _ = post_events(ann, other, [arrival_of("a", "york")])
     expect board.read_for(1m).is_empty()

@@ -24,15 +24,22 @@ test "a generator's load is played in the background, and shown on the board" {
     ann = planner("ann")
     run = new_run(ann)
     board = ann.stream("{run}/board")
-    expect board.next(2s).text_at("run.status") == "open"
+    _ = board.next(2s)
+    expect ann.get(run).text_at("run.status") == "open"
 
     accepted = new_generator(ann).post("{run}/load", rush_hour)
     expect accepted.status() == 202 and accepted.text_at("status") == "playing"
-    hours = final_hours(ann, run)
+
+    // A board that reads the run only when it's told to sees the load finish.
+    loop {
+      expect board.next(5s).header("event") == "changed"
+      if ann.get(run).text_at("run.status") == "finished" { break }
+    }
+
+    hours = hours_of(ann, run)
     expect hours.size == 1 + 3 * 2 and hours[5] == "2,direct,1,0,0,0,0,0,0,0,"
 
     shown = ann.get(run)
-    expect board.read_for(2s).last()?.body == shown.body
     expect shown.int_at("run.load.hours_played") == 3
     expect 320 < shown.int_at("run.arrivals") < 480 and shown.int_at("run.blocked") > 0
   })

@@ -107,8 +107,8 @@ def watch(run, hours):
     """Follows the run's board until it has played this many hours."""
     with send("GET", run + "/board") as board:
         for line in board:
-            if line.startswith(b"data:"):
-                shown = json.loads(line[5:])
+            if line.startswith(b"event: changed"):
+                shown = call("GET", run)
                 if shown["run"]["load"]["hours_played"] >= hours:
                     return shown
     raise AssertionError("the board ended early")
