@@ -21,13 +21,16 @@ fn set_up_customer(name: Str) -> Customer {
   _ = owner.post("{seeded}/load", rush_hour)
   await_finish(owner, seeded)
   _ = owner.post("{seeded}/replays", `{"reserved":{"direct":1}}`)
+  generator = new_generator(owner)
   Customer {
-    people: [owner, new_generator(owner)],
+    people: [owner, generator],
+    // Anyone may sign up or log in, with a key or without.
+    refused: [(generator, "/* except /runs/:id/events /runs/:id/load /join /login")],
     leavers: [(spare, spare.new_request("POST", "/logout", ""))],
   }
 }
 
-test "each route keeps planners apart" {
+test "each route keeps planners apart, and only two take a generator's key" {
   set_time_limit(5m)
   access_test.run(with_server, set_up_customer)
 }
