@@ -22,8 +22,8 @@
 - A route that lists a group twice is refused when it's defined, and so is a reservation that's larger
   than its group. A group may have no circuits, as for an outage.
 - Changing or deleting a network doesn't affect its runs, or their replays.
-- A run takes posted events or one load, never both. A posted run stays open until it's deleted, and
-  can't be replayed: post its trace to a new run.
+- A run takes posted events or one load, never both, even if the events were only releases. A posted
+  run stays open until it's deleted, and can't be replayed: post its trace to a new run.
 - Releasing a call that was blocked, is unknown or was already released frees nothing, and isn't an
   error, since a trace can't know what this run blocked. It does move the clock.
 - An arrival with the id of a call in progress is refused. An id is free again once its call has been

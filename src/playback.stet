@@ -14,7 +14,7 @@ import ./access
 import ./generator_keys { session_or_key }
 import ./load { Load }
 import ./network { Route, invalid }
-import ./run { Run }
+import ./run { Run, has_traffic }
 import ./simulation { Simulation }
 import ./state { State, database }
 import ./switch { Switch }
@@ -65,6 +65,10 @@ fn post_load(caller: SignedIn<Text>, request: Request, id: Str, load: Load) -> R
 // Saves a run that has begun its load, along with the job that plays it.
 pub fn queue(edit state: State, edit tx: Tx, id: Str, run: Run, load: Load) {
   planner = copy tx.user_id
+
+  // A release at time 0 leaves no mark on the run itself, but every posted batch saves an hour.
+  if state.totals.count_under((planner, id)) > 0 { fail has_traffic() }
+
   state.runs.put((planner, id), Private(planner, run))
   state.loads.insert((planner, id), Private(planner, load))
   Playbacks {}.add(edit tx, planner, Playback { planner, run: id })

@@ -1,8 +1,8 @@
 import tasks
 import server/scenarios { TestClient, kill, set_disk_fault, start, wait }
 import ./scenes {
-  arrival_of, await_finish, hours_of, new_generator, new_run, planner, post_events, rush_hour,
-  with_server,
+  arrival_of, await_finish, hours_of, new_generator, new_run, planner, post_events, release_of,
+  rush_hour, with_server,
 }
 
 with scenarios
@@ -53,6 +53,17 @@ test "a run takes posted events or one load, and never both" {
     expect ann.post("{traced}/load", rush_hour).text_at("error") == "run_has_traffic"
     expect ann.post("{seeded}/load", rush_hour).text_at("error") == "run_has_traffic"
     expect post_events(ann, seeded, [arrival_of("a", "york")]).text_at("error") == "run_is_seeded"
+  })
+}
+
+test "a run that has had only releases takes no load, even if its clock hasn't moved" {
+  with_server(() => {
+    ann = planner("ann")
+    run = new_run(ann)
+    at_ms = each(none, some(0), some(1), some(3_600_000))
+    expect post_events(ann, run, [release_of("earlier", at_ms)]).status() == 200
+    refused = ann.post("{run}/load", rush_hour)
+    expect refused.status() == 409 and refused.text_at("error") == "run_has_traffic"
   })
 }
 

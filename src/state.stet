@@ -113,6 +113,14 @@ pub State is saved_state.Stored {
     kept_own_rows = tx.keeps_rule("a planner can change only their own rows", only_own_rows)
     proved require kept_own_rows
 
+    // Every posted batch saves an hour, so a run that has none has had no events.
+    load_comes_first = loads.all_changes(before.loads, (key, old_load, new_load) => {
+      new_load is none or (old_load is none and before.totals.count_under(key) == 0)
+    })
+
+    kept_one_load = tx.keeps_rule("a run takes one load, before any events", load_comes_first)
+    proved require kept_one_load
+
     viewer = access.writer_for(tx)
     changed_runs = after.runs_changed_since(before)
     calls_match = changed_runs.all(id => after.calls_match_busy(viewer, id))

@@ -2,6 +2,7 @@
 // would notice if a rule were weakened or removed.
 import ./load { Demand }
 import ./network { Destination, Group }
+import ./run { Progress }
 import ./switch { Switch }
 
 const york = Network {
@@ -30,15 +31,33 @@ fn add_run(edit state: State, planner: Str, id: Str) {
   state.calls.put((planner, id, "first"), Call { group: 0 })
 }
 
-// Returns whether the rules let `planner` make this edit, when Ann has one of everything.
-fn is_allowed(planner: Str, make_edit: fn(edit State)) -> Bool {
-  var before = State {}
-  add_network(edit before, "ann", 0)
-  add_run(edit before, "ann", "run")
+fn load_with(seed: Int) -> Private<Load> {
+  demand = Demand { destination: "york", calls_per_hour: [1, 1, 1], mean_hold_seconds: 1 }
+  Private("ann", Load { seed, demands: [demand] })
+}
+
+// Ann has a network, a posted run with one call, and a seeded run that's waiting to be played.
+fn anns_state() -> State {
+  var state = State {}
+  add_network(edit state, "ann", 0)
+  add_run(edit state, "ann", "run")
+  seeded = Run { ..run_with(0), load: Progress { seed: 7, hours: 3 } }
+  state.runs.put(("ann", "seeded"), Private("ann", seeded))
+  state.routes.put(("ann", "seeded"), state.routes.get(("ann", "run")) else panic("it was added"))
+  state.loads.put(("ann", "seeded"), load_with(7))
+  state
+}
+
+// Returns the name of the first rule that `planner` would break by this edit.
+fn broken_by(before: State, planner: Str, make_edit: fn(edit State)) -> Text? {
   var after = copy before, tx = saved_state.fake_tx(planner, Moment.epoch())
   make_edit(edit after)
   saved_state.run_rules(before, after, edit tx)
-  tx.broken_rule is none
+  tx.broken_rule.map(rule => "{rule}")
+}
+
+fn is_allowed(planner: Str, make_edit: fn(edit State)) -> Bool {
+  broken_by(anns_state(), planner, make_edit) is none
 }
 
 test "a planner can change only their own networks" {
@@ -54,10 +73,16 @@ test "a planner can change only their own runs" {
   expect not is_allowed("bo", state => state.calls.remove(("ann", "run", "first")))
   sweep = Discarded { next_sweep: Moment.epoch() }
   expect not is_allowed("bo", state => state.discarded.put(("ann", "run"), sweep))
-  demand = Demand { destination: "york", calls_per_hour: [1], mean_hold_seconds: 1 }
-  load = Private("ann", Load { seed: 0, demands: [demand] })
-  expect not is_allowed("bo", state => state.loads.put(("ann", "run"), load))
+  expect not is_allowed("bo", state => state.loads.put(("ann", "run"), load_with(0)))
+  expect not is_allowed("bo", state => state.loads.remove(("ann", "seeded")))
   expect not is_allowed("bo", state => state.totals.remove(("ann", "run", 0)))
+}
+
+test "a run takes one load, before any events" {
+  expect is_allowed("ann", state => state.loads.put(("ann", "new"), load_with(8)))
+  run = each("run", "seeded")
+  expect broken_by(anns_state(), "ann", state => state.loads.put(("ann", run), load_with(8)))
+    == "a run takes one load, before any events"
 }
 
 test "each busy circuit is held by one call" {
