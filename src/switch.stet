@@ -33,6 +33,9 @@ pub type Trunk {
   pub readonly counts: Counts = Counts {},
 }
   claim 0 <= @busy <= @group.circuits
+  // No figure is more than all of the calls that it's a share of.
+  claim @counts.first_choice_carried + @counts.blocked <= @counts.first_choice_offered
+  claim @counts.overflow_carried <= @counts.overflow_offered
 
 pub Trunk is store.Row
 
@@ -42,11 +45,16 @@ pub type Switch { pub readonly trunks: List<Trunk>, pub readonly arrivals: Size 
     trunk.counts.first_choice_carried + trunk.counts.overflow_carried + trunk.counts.blocked
   })
 
+  // And it's offered to exactly one first choice, so no call is missing from a blocking figure.
+  claim @arrivals == @trunks.sum(trunk => trunk.counts.first_choice_offered)
+
 pub Switch is store.Row
 
 pub fn Switch.new(groups: [Group]) -> Switch {
   claim result.arrivals == 0 and result.trunks.size == groups.size
-  claim every i, trunk in result.trunks { trunk.group == groups[i] and trunk.busy == 0 }
+  claim every i, trunk in result.trunks {
+    trunk.group == groups[i] and trunk.busy == 0 and trunk.counts == Counts {}
+  }
 
   Switch { trunks: groups.map(group => Trunk { group }) }
 }
@@ -77,9 +85,20 @@ pub fn Switch.offer(edit self, route: Route) -> Size? {
   // It's counted once, as carried by that group or as blocked at its first choice.
   claim @arrivals == old @arrivals + 1
   claim every i, trunk in @trunks {
-    carried(trunk) == carried((old @trunks)[i]) + one_if(result == i)
-      and trunk.counts.blocked
-        == (old @trunks)[i].counts.blocked + one_if(result is none and i == route.groups[0])
+    (now, was) = (trunk.counts, (old @trunks)[i].counts)
+    is_first_choice = i == route.groups[0]
+    now.first_choice_carried == was.first_choice_carried + one_if(result == i and is_first_choice)
+      and now.overflow_carried == was.overflow_carried + one_if(result == i and not is_first_choice)
+      and now.blocked == was.blocked + one_if(result is none and is_first_choice)
+  }
+
+  // It's offered to its first choice, and as overflow to each alternate up to the one that carries
+  // it.
+  claim every i, trunk in @trunks {
+    (now, was) = (trunk.counts, (old @trunks)[i].counts)
+    now.first_choice_offered == was.first_choice_offered + one_if(i == route.groups[0])
+      and now.overflow_offered
+        == was.overflow_offered + one_if(alternates_tried(route, result).has(i))
   }
 
   // No group is tried twice.
@@ -102,7 +121,8 @@ pub fn Switch.offer(edit self, route: Route) -> Size? {
   for attempt in 1..route.groups.size {
     invariant every earlier in 0..attempt { not has_room(old @trunks, route, earlier) }
     invariant every i, trunk in @trunks {
-      tries(trunk) <= tries((old @trunks)[i]) + one_if(route.groups[..attempt].has(i))
+      trunk.counts.overflow_offered
+        == (old @trunks)[i].counts.overflow_offered + one_if(route.groups[1..attempt].has(i))
     }
 
     alternate = route.groups[attempt]
@@ -155,8 +175,10 @@ spec fn has_room(trunks: [Trunk], route: Route, attempt: Int) -> Bool {
 
 spec fn idle(trunk: Trunk) -> Int { trunk.group.circuits - trunk.busy }
 
-spec fn carried(trunk: Trunk) -> Int {
-  trunk.counts.first_choice_carried + trunk.counts.overflow_carried
+// A blocked call has tried them all.
+spec fn alternates_tried(route: Route, carrier: Size?) -> [Size] {
+  last = route.groups.find_where(position => carrier == position) else return route.groups[1..]
+  route.groups[1..last + 1]
 }
 
 spec fn tries(trunk: Trunk) -> Int {
