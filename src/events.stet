@@ -8,6 +8,7 @@ import ./generator_keys { session_or_key }
 import ./network { Name, Route }
 import ./run { EventTime, Run, hour_ms }
 import ./state { Call, CallKey, State, database }
+import ./switch { Switch }
 
 pub fn add_routes(edit router: http.Router<Text>) {
   router.with(http.Options { max_body: 1 << 20, caller_kinds: session_or_key }, group => {
@@ -39,6 +40,13 @@ fn post(caller: SignedIn<Text>, request: Request, id: Str, batch: Batch) -> Resp
 }
 
 fn play(edit state: State, viewer: Viewer, id: Str, events: [Event]) -> List<Answer> {
+  // Each arrival is routed by the routes that this run was started with.
+  claim before arrive(_, _, _, given, _) {
+    viewer.read((old state).routes.row(viewer.key(id))) == given
+  }
+
+  claim never uses Switch.offer except [arrive]
+
   var run = viewer.open(state.runs.get(viewer.key(id))), answers = List<Answer>()
   if run.status() is not :open {
     fail error.conflict("this run's traffic comes from its load", code: "run_is_seeded")
@@ -55,7 +63,7 @@ fn play(edit state: State, viewer: Viewer, id: Str, events: [Event]) -> List<Ans
     answer = {
       run.move_clock(at_ms)
       match event {
-        :arrival(arrival) => arrive(edit state, edit run, key, route_for(routes, arrival))
+        :arrival(arrival) => arrive(edit state, edit run, key, routes, arrival)
         :release(_) => release(edit state, edit run, key)
       }
     } catch e {
@@ -69,12 +77,32 @@ fn play(edit state: State, viewer: Viewer, id: Str, events: [Event]) -> List<Ans
   answers
 }
 
-fn route_for(routes: Map<Text, Route>, arrival: Arrival) -> read Route {
-  routes.get(arrival.destination)
-    else fail error.bad_request("the network has no such destination", code: "unknown_destination")
-}
+fn arrive(
+  edit state: State,
+  edit run: Run,
+  key: CallKey,
+  routes: Map<Text, Route>,
+  arrival: Arrival,
+) -> Answer {
+  // A call is offered once, on its own destination's route, unless that's unknown or its id is in
+  // use.
+  claim succeeds == (routes.has(arrival.destination) and (old state).calls.row(key) is none)
+  claim run.switch.arrivals == (old run).switch.arrivals + Int(succeeds)
+  claim before Switch.offer(_, offered) { routes.get(arrival.destination) == offered }
 
-fn arrive(edit state: State, edit run: Run, key: CallKey, route: Route) -> Answer {
+  // The answer and the stored call both name the group that the switch chose.
+  claim if succeeds {
+    last Switch.offer(_, _) returned carrier
+      and state.calls.row(key)?.group == carrier
+      and if carrier is some(at) {
+        result.outcome is :carried and result.group == run.switch.trunks[at].group.name
+      } else {
+        result.outcome is :blocked and result.group is none
+      }
+  }
+
+  route = routes.get(arrival.destination)
+    else fail error.bad_request("the network has no such destination", code: "unknown_destination")
   if state.calls.has(key) {
     fail error.conflict("a call with this id is in progress", code: "call_in_progress")
   }
@@ -85,6 +113,12 @@ fn arrive(edit state: State, edit run: Run, key: CallKey, route: Route) -> Answe
 }
 
 fn release(edit state: State, edit run: Run, key: CallKey) -> Answer {
+  // It frees the one circuit that this call holds, if it holds any.
+  claim state.calls.row(key) is none
+  claim every i, trunk in run.switch.trunks {
+    trunk.busy == (old run).switch.trunks[i].busy - Int((old state).calls.row(key)?.group == i)
+  }
+
   Call { group } = state.calls.get(key)
     else return Answer { call: key.2, outcome: :not_in_progress }
   state.calls.remove(key)

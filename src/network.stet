@@ -38,6 +38,8 @@ pub fn Network.check(self) {
 
 // Returns each destination's route, by its name.
 pub fn Network.routes(self) -> Map<Text, Route> {
+  claim if succeeds { @is_routed_by(result) }
+
   var routes = Map<Text, Route>()
   for i, destination in @destinations {
     if routes.has(destination.name) { fail invalid("destinations[{i}].name", "is used twice") }
@@ -50,14 +52,7 @@ pub fn Network.routes(self) -> Map<Text, Route> {
 }
 
 fn Network.route_to(self, destination: Destination) -> Route {
-  // A route is the first choice and then the alternates, in their declared order.
-  claim if succeeds {
-    result.groups.size == 1 + destination.alternates.size
-      and @groups.get(result.groups[0])?.name == destination.first_choice
-      and every i in 0..destination.alternates.size {
-        @groups.get(result.groups[i + 1])?.name == destination.alternates[i]
-      }
-  }
+  claim if succeeds { @is_route_to(destination, result) }
 
   var groups: List<Size> = [@known_position(destination.first_choice)]
   for name in destination.alternates {
@@ -79,4 +74,22 @@ fn Network.position_of(self, group_name: Str) -> Size? {
 
 pub fn invalid(field: Str, take reason: error.Sentence) -> error.Error {
   error.with_field(error.bad_request(reason), field)
+}
+
+// ## The terms of the claims
+
+// Each destination has its own route, and no other name has one.
+pub spec fn Network.is_routed_by(self, routes: Map<Text, Route>) -> Bool {
+  every destination in @destinations {
+    routes.get(destination.name) is some(route) and @is_route_to(destination, route)
+  } and every name, _ in routes { @destinations.any(destination => destination.name == name) }
+}
+
+// A route is the first choice and then the alternates, in their declared order.
+spec fn Network.is_route_to(self, destination: Destination, route: Route) -> Bool {
+  route.groups.size == 1 + destination.alternates.size
+    and @groups.get(route.groups[0])?.name == destination.first_choice
+    and every i in 0..destination.alternates.size {
+      @groups.get(route.groups[i + 1])?.name == destination.alternates[i]
+    }
 }

@@ -18,6 +18,13 @@ test "a route keeps the declared order" {
   expect to_york("c", []).routes()["york"].groups == [2]
 }
 
+test "each destination gets its own route" {
+  york = to_york("b", ["c"])
+  leeds = Destination { name: "leeds", first_choice: "c", alternates: ["a", "b"] }
+  routes = Network { ..york, destinations: york.destinations + [leeds] }.routes()
+  expect routes.map((name, route) => "{name} {route.groups}") == ["york [1, 2]", "leeds [2, 0, 1]"]
+}
+
 test "a route can't repeat a group, or name one that's missing" {
   expect fault_in(to_york("a", ["b", "c"])) is none
   expect fault_in(to_york("a", ["b", each("a", "b", "d")])) == "destinations[0]"

@@ -5,10 +5,10 @@ import server/http { Created, Reply, Request, Response, SignedIn }
 import server/jobs
 import server/private_rows { Private }
 import server/verbs { Verbs }
-import ./access
+import ./access { Viewer }
 import ./network { Name }
 import ./run { Run, RunView, Summary }
-import ./state { database }
+import ./state { State, database }
 import ./switch { Switch }
 
 pub fn add_routes(edit router: http.Router<Text>) {
@@ -33,14 +33,27 @@ data NewRun is Json { network: Name }
 
 fn create(caller: SignedIn<Text>, request: Request, new: NewRun) -> Response {
   database.write(request, caller, (state, tx) => {
-    viewer = access.writer_for(tx)
-    network = viewer.open(state.networks.get(viewer.key(new.network)))
     id = tx.new_id()
-    run = Run { network: new.network, created_at: tx.now, switch: Switch(network.groups) }
-    state.runs.insert(viewer.key(id), Private(tx.user_id, run))
-    state.routes.insert(viewer.key(id), Private(tx.user_id, network.routes()))
+    run = start_run(edit state, access.writer_for(tx), id, new.network, tx.now)
     Created(run.view(id)).respond()
   })
+}
+
+fn start_run(edit state: State, viewer: Viewer, id: Str, name: Name, now: Moment) -> Run {
+  // The run is saved with the named network's groups, and with routes over those same groups.
+  claim if succeeds {
+    viewer.read((old state).networks.row(viewer.key(name))) is some(network)
+      and viewer.read(state.runs.row(viewer.key(id))) is some(run)
+      and viewer.read(state.routes.row(viewer.key(id))) is some(routes)
+      and run.switch.groups() == network.groups
+      and network.is_routed_by(routes)
+  }
+
+  network = viewer.open(state.networks.get(viewer.key(name)))
+  run = Run { network: name, created_at: now, switch: Switch(network.groups) }
+  state.runs.insert(viewer.key(id), Private(viewer.planner(), run))
+  state.routes.insert(viewer.key(id), Private(viewer.planner(), network.routes()))
+  run
 }
 
 data RunList is Json { runs: List<Summary> }
