@@ -1,5 +1,5 @@
 // Plays a seeded load through a switch, an hour at a time.
-import ./load { Load }
+import ./load { Arrival, Load }
 import ./network { Group, Route }
 import ./run { hour_ms }
 import ./switch { Switch }
@@ -8,28 +8,70 @@ import ./switch { Switch }
 data Held { ends_ms: Int, group: Size }
 
 pub type Simulation { pub readonly switch: Switch, held: Heap<Held> = Heap() }
+  // Each busy circuit is held by one call in progress, and each of those calls holds one circuit.
+  claim every i, trunk in @switch.trunks {
+    trunk.busy == @held.items().count(call => call.group == i)
+  }
+
+  claim every call in @held.items() { call.group < @switch.trunks.size }
+  claim is_heap(@held.items(), ends_sooner)
 
 pub fn Simulation.new(groups: [Group]) -> Simulation { Simulation { switch: Switch(groups) } }
 
 // Returns the simulation as it is in the last millisecond of `hour`, which has to be its next one.
 // `routes` has a route for each of the load's demands.
 pub fn Simulation.after_hour(take self, load: Load, routes: [Route], hour: Size) -> Simulation {
-  for arrival in load.arrivals_in(hour) {
-    @release_through(arrival.at_ms)
-    if @switch.offer(routes[arrival.demand]) is some(group) {
-      @held.push(Held { ends_ms: arrival.ends_ms, group }, ends_sooner)
-    }
-  }
-
+  for arrival in load.arrivals_in(hour) { @offer(arrival, routes) }
   @release_through((hour + 1) * hour_ms - 1)
   self
 }
 
-fn Simulation.release_through(edit self, now_ms: Int) {
-  while @held.peek() is some(next) and next.ends_ms <= now_ms {
-    @switch.release(next.group)
-    @held.pop(ends_sooner)
+fn Simulation.offer(edit self, arrival: Arrival, routes: [Route]) {
+  // The call is offered on its own demand's route. The circuits that it finds busy are those of the
+  // calls that end in a later millisecond.
+  claim before Switch.offer(switch, route) {
+    route == routes[arrival.demand] and every i, trunk in switch.trunks {
+      trunk.busy == lasting_past(old @held, arrival.at_ms).count(call => call.group == i)
+    }
+  }
+
+  // Those calls stay in progress. If this one is carried, it joins them until its own end.
+  claim last Switch.offer(_, _) returned carrier
+    and is_permutation(
+      @held.items(),
+      lasting_past(old @held, arrival.at_ms)
+        + if carrier is some(group) { [Held { ends_ms: arrival.ends_ms, group }] } else { [] },
+    )
+
+  @release_through(arrival.at_ms)
+  if @switch.offer(routes[arrival.demand]) is some(group) {
+    @held.push(Held { ends_ms: arrival.ends_ms, group }, ends_sooner)
   }
 }
 
+fn Simulation.release_through(edit self, now_ms: Int) {
+  // Every call that has ended by `now_ms` is released, and no other.
+  claim is_permutation(@held.items(), lasting_past(old @held, now_ms))
+  claim @switch.arrivals == old @switch.arrivals
+    and @switch.trunks.size == (old @switch.trunks).size
+  claim every i, trunk in @switch.trunks {
+    trunk.group == (old @switch.trunks)[i].group and trunk.counts == (old @switch.trunks)[i].counts
+  }
+
+  while @held.peek() is some(next) and next.ends_ms <= now_ms {
+    invariant is_permutation(lasting_past(@held, now_ms), lasting_past(old @held, now_ms))
+
+    @switch.release(next.group)
+    @held.pop(ends_sooner)
+  }
+
+  proof heap_root_is_minimum(@held.items(), ends_sooner)
+}
+
 fn ends_sooner(a: Held, b: Held) -> Bool { a.ends_ms < b.ends_ms }
+
+// ## The terms of the claims
+
+spec fn lasting_past(calls: Heap<Held>, now_ms: Int) -> [Held] {
+  calls.items().filter(call => call.ends_ms > now_ms)
+}

@@ -11,6 +11,35 @@ fn played(groups: [Group], load: Load, routes: [Route]) -> Switch {
   simulation.switch
 }
 
+// ## Ties, which seeded traffic seldom has
+
+// Returns a simulation of one circuit that has been offered calls with these starts and ends.
+fn one_circuit_after(calls: [(Int, Int)]) -> Simulation {
+  var simulation = Simulation([group(1, 0)])
+  for (at_ms, ends_ms) in calls {
+    simulation.offer(Arrival { demand: 0, at_ms, ends_ms }, [Route { groups: [0] }])
+  }
+
+  simulation
+}
+
+fn blocked_among(calls: [(Int, Int)]) -> Int { one_circuit_after(calls).switch.totals()[0].blocked }
+
+test "a circuit is free in the millisecond that its call ends, and no sooner" {
+  expect blocked_among([(0, 10), (9, 20)]) == 1
+  expect blocked_among([(0, 10), (10, 20)]) == 0
+  expect blocked_among([(5, 5), (5, 5), (5, 6), (5, 7)]) == 1
+}
+
+test "an hour ends with just the calls that last into the next" {
+  demand = Demand { destination: "any", calls_per_hour: [0], mean_hold_seconds: 1 }
+  for (ends_ms, busy) in [(3_599_999, 0), (3_600_000, 1)] {
+    simulation = one_circuit_after([(0, ends_ms)])
+      .after_hour(Load { seed: 0, demands: [demand] }, [Route { groups: [0] }], 0)
+    expect simulation.switch.trunks[0].busy == busy
+  }
+}
+
 // ## Against teletraffic theory
 
 // Two streams of 6 erlangs each, for 300 hours.
