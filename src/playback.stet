@@ -10,7 +10,7 @@ import server/private_rows { Private }
 import server/rules
 import server/saved_state { Operator, Tx }
 import server/verbs { Verbs }
-import ./access
+import ./access { Viewer }
 import ./generator_keys { session_or_key }
 import ./load { Load }
 import ./network { Route, invalid }
@@ -76,6 +76,9 @@ pub fn queue(edit state: State, edit tx: Tx, id: Str, run: Run, load: Load) {
 
 // Returns the route for each of the load's demands.
 fn routes_of(load: Load, routes: Map<Text, Route>) -> List<Route> {
+  claim succeeds == load.demands.all(demand => routes.has(demand.destination))
+  claim if succeeds { serves_each_demand(result, load, routes) }
+
   var found = List<Route>()
   for i, demand in load.demands {
     route = routes.get(demand.destination)
@@ -89,9 +92,16 @@ fn routes_of(load: Load, routes: Map<Text, Route>) -> List<Route> {
 data Inputs { run: Run, load: Load, routes: List<Route> }
 
 // Returns none if the run has been deleted.
-fn inputs_of(operator: Operator, playback: Playback) -> Inputs? {
-  (state, viewer) = (database.state(), access.viewer_for_job(operator, playback.planner))
-  key = viewer.key(playback.run)
+fn inputs_of(state: State, viewer: Viewer, id: Str) -> Inputs? {
+  // These are the run's own load, and its routes for that load's destinations.
+  claim if succeeds and result is some(inputs) {
+    viewer.read(state.runs.row(viewer.key(id))) == inputs.run
+      and viewer.read(state.loads.row(viewer.key(id))) == inputs.load
+      and viewer.read(state.routes.row(viewer.key(id))) is some(routes)
+      and serves_each_demand(inputs.routes, inputs.load, routes)
+  }
+
+  key = viewer.key(id)
   run = try viewer.read(state.runs.get(key))
   load = viewer.open(state.loads.get(key))
   Inputs { run, load, routes: routes_of(load, viewer.open(state.routes.get(key))) }
@@ -100,9 +110,27 @@ fn inputs_of(operator: Operator, playback: Playback) -> Inputs? {
 // The calls in progress aren't saved. After a restart, playing the saved hours again from the seed
 // brings them back.
 fn play(operator: Operator, playback: Playback) {
-  Inputs { run, load, routes } = inputs_of(operator, playback) else return
+  // Every hour is played with those inputs, on the run's own groups.
+  claim before Simulation.after_hour(simulation, load, routes, _) {
+    last inputs_of(_, _, playback.run) returned some(inputs)
+      and load == inputs.load
+      and routes == inputs.routes
+      and simulation.switch.groups() == inputs.run.switch.groups()
+  }
+
+  // What's saved for an hour has had each of the load's calls up to then, once.
+  claim before save_hour(_, _, hour, switch) {
+    last inputs_of(_, _, playback.run) returned some(inputs)
+      and switch.arrivals == calls_before(inputs.load, hour + 1)
+  }
+
+  viewer = access.viewer_for_job(operator, playback.planner)
+  Inputs { run, load, routes } = inputs_of(database.state(), viewer, playback.run) else return
   var simulation = Simulation(run.switch.groups())
   for hour in 0..load.hours() {
+    invariant simulation.switch.groups() == run.switch.groups()
+    invariant simulation.switch.arrivals == calls_before(load, hour)
+
     simulation = cores.compute(() => simulation.after_hour(load, routes, hour))
       else fail error.unavailable("the playback was interrupted")
     if not run.has_played(hour) and not save_hour(operator, playback, hour, simulation.switch) {
@@ -126,4 +154,16 @@ fn save_hour(operator: Operator, playback: Playback, hour: Size, switch: Switch)
 
     true
   })
+}
+
+// ## The terms of the claims
+
+spec fn serves_each_demand(found: [Route], load: Load, routes: Map<Text, Route>) -> Bool {
+  found.size == load.demands.size
+    and every i, demand in load.demands { routes.get(demand.destination) == found[i] }
+}
+
+spec fn calls_before(load: Load, hour: Int) -> Int {
+  if hour <= 0 or hour > load.hours() { return 0 }
+  calls_before(load, hour - 1) + load.arrivals_in(hour - 1).size
 }

@@ -7,7 +7,13 @@ import ./switch { Switch }
 // A call in progress, and the position of the group that carries it.
 data Held { ends_ms: Int, group: Size }
 
-pub type Simulation { pub readonly switch: Switch, held: Heap<Held> = Heap() }
+pub type Simulation {
+  pub readonly switch: Switch,
+  held: Heap<Held> = Heap(),
+  pub readonly offered: ProofOnly<List<Arrival>> = proof_only([]),  // every call so far, in order
+}
+  claim @switch.arrivals == @offered.size
+
   // Each busy circuit is held by one call in progress, and each of those calls holds one circuit.
   claim every i, trunk in @switch.trunks {
     trunk.busy == @held.items().count(call => call.group == i)
@@ -16,12 +22,41 @@ pub type Simulation { pub readonly switch: Switch, held: Heap<Held> = Heap() }
   claim every call in @held.items() { call.group < @switch.trunks.size }
   claim is_heap(@held.items(), ends_sooner)
 
-pub fn Simulation.new(groups: [Group]) -> Simulation { Simulation { switch: Switch(groups) } }
+pub fn Simulation.new(groups: [Group]) -> Simulation {
+  claim result.offered.size == 0 and result.switch.groups() == groups
+
+  Simulation { switch: Switch(groups) }
+}
 
 // Returns the simulation as it is in the last millisecond of `hour`, which has to be its next one.
 // `routes` has a route for each of the load's demands.
 pub fn Simulation.after_hour(take self, load: Load, routes: [Route], hour: Size) -> Simulation {
-  for arrival in load.arrivals_in(hour) { @offer(arrival, routes) }
+  // The calls that are offered depend on the load and the hour alone, whatever the groups are.
+  claim result.offered == old @offered + load.arrivals_in(hour)
+  claim result.switch.groups() == (old @switch).groups()
+  claim every i, trunk in result.switch.trunks {
+    trunk.counts.first_choice_offered
+      == (old @switch.trunks)[i].counts.first_choice_offered
+        + load.arrivals_in(hour).count(arrival => chooses_first(arrival, routes, i))
+  }
+
+  claim before Simulation.offer(_, _, given) { given == routes }
+  claim every call in result.held.items() { call.ends_ms >= (hour + 1) * hour_ms }
+
+  arrivals = load.arrivals_in(hour)
+  for done, arrival in arrivals {
+    invariant @offered == old @offered + arrivals[..done]
+    invariant @switch.trunks.size == (old @switch.trunks).size
+    invariant every i, trunk in @switch.trunks {
+      trunk.group == (old @switch.trunks)[i].group
+        and trunk.counts.first_choice_offered
+          == (old @switch.trunks)[i].counts.first_choice_offered
+            + arrivals[..done].count(earlier => chooses_first(earlier, routes, i))
+    }
+
+    @offer(arrival, routes)
+  }
+
   @release_through((hour + 1) * hour_ms - 1)
   self
 }
@@ -44,6 +79,7 @@ fn Simulation.offer(edit self, arrival: Arrival, routes: [Route]) {
     )
 
   @release_through(arrival.at_ms)
+  @offered = proof_only(@offered + [arrival])
   if @switch.offer(routes[arrival.demand]) is some(group) {
     @held.push(Held { ends_ms: arrival.ends_ms, group }, ends_sooner)
   }
@@ -74,4 +110,8 @@ fn ends_sooner(a: Held, b: Held) -> Bool { a.ends_ms < b.ends_ms }
 
 spec fn lasting_past(calls: Heap<Held>, now_ms: Int) -> [Held] {
   calls.items().filter(call => call.ends_ms > now_ms)
+}
+
+spec fn chooses_first(arrival: Arrival, routes: [Route], group: Int) -> Bool {
+  routes.get(arrival.demand) is some(route) and route.groups[0] == group
 }
