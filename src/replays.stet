@@ -3,12 +3,13 @@ import error
 import json { Json }
 import server/http { Created, Reply, Request, Response, SignedIn }
 import server/private_rows { Private }
+import server/saved_state { Tx }
 import server/verbs { Verbs }
-import ./access
+import ./access { Viewer }
 import ./network { Circuits, Group, invalid }
 import ./playback
 import ./run { Run }
-import ./state { database }
+import ./state { State, database }
 import ./switch { Switch }
 
 pub fn add_routes(edit router: http.Router<Text>) { router.write("POST /runs/:id/replays", replay) }
@@ -17,32 +18,48 @@ data Changes is Json { reserved: Map<Text, Circuits> = Map() }  // by group name
 
 fn replay(caller: SignedIn<Text>, request: Request, id: Str, changes: Changes) -> Response {
   database.write(request, caller, (state, tx) => {
-    viewer = access.writer_for(tx)
-    original = viewer.open(state.runs.get(viewer.key(id)))
-    load = viewer.read(state.loads.get(viewer.key(id)))
-      else fail error.conflict("only a run with a seeded load can be replayed", code: "no_load")
-
-    switch = Switch(with_reservations(original.switch.groups(), changes.reserved))
-    var run = Run { network: original.network, created_at: tx.now, switch, replay_of: id }
-    run.begin_load(load.seed, load.hours())
-
-    new_id = tx.new_id()
-    routes = viewer.open(state.routes.get(viewer.key(id)))
-    state.routes.insert(viewer.key(new_id), Private(tx.user_id, routes))
-    playback.queue(edit state, edit tx, new_id, run, load)
+    (new_id, run) = start_replay(edit state, edit tx, access.writer_for(tx), id, changes)
     Created(run.view(new_id)).respond()
   })
 }
 
-fn with_reservations(groups: [Group], reserved: Map<Text, Circuits>) -> List<Group> {
-  // Nothing changes but the reservations that were named.
+// Returns the new run, and its id.
+fn start_replay(
+  edit state: State,
+  edit tx: Tx,
+  viewer: Viewer,
+  id: Str,
+  changes: Changes,
+) -> (Text, Run) {
+  proved require viewer.planner() == tx.user_id
+
+  // The replay is saved with the original's load and routes. Only its reservations differ.
   claim if succeeds {
-    result.size == groups.size and every i, group in groups {
-      result[i].name == group.name
-        and result[i].circuits == group.circuits
-        and result[i].reserved == (reserved.get(group.name) else group.reserved)
-    }
+    (from, to) = (viewer.key(id), viewer.key(result.0))
+    viewer.read(state.loads.row(to)) == viewer.read((old state).loads.row(from))
+      and viewer.read(state.routes.row(to)) == viewer.read((old state).routes.row(from))
+      and viewer.read((old state).runs.row(from)) is some(original)
+      and viewer.read(state.runs.row(to)) is some(run)
+      and differ_only_by(changes.reserved, original.switch.groups(), run.switch.groups())
   }
+
+  original = viewer.open(state.runs.get(viewer.key(id)))
+  load = viewer.read(state.loads.get(viewer.key(id)))
+    else fail error.conflict("only a run with a seeded load can be replayed", code: "no_load")
+
+  switch = Switch(with_reservations(original.switch.groups(), changes.reserved))
+  var run = Run { network: original.network, created_at: tx.now, switch, replay_of: id }
+  run.begin_load(load.seed, load.hours())
+
+  new_id = tx.new_id()
+  routes = viewer.open(state.routes.get(viewer.key(id)))
+  state.routes.insert(viewer.key(new_id), Private(tx.user_id, routes))
+  playback.queue(edit state, edit tx, new_id, run, load)
+  (new_id, run)
+}
+
+fn with_reservations(groups: [Group], reserved: Map<Text, Circuits>) -> List<Group> {
+  claim if succeeds { differ_only_by(reserved, groups, result) }
 
   if reserved.any((name, _) => not groups.any(group => group.name == name)) {
     fail invalid("reserved", "names a group that the network lacks")
@@ -59,4 +76,13 @@ fn with_reservations(groups: [Group], reserved: Map<Text, Circuits>) -> List<Gro
   }
 
   changed
+}
+
+// Nothing changes but the reservations that were named.
+spec fn differ_only_by(reserved: Map<Text, Circuits>, groups: [Group], changed: [Group]) -> Bool {
+  changed.size == groups.size and every i, group in groups {
+    changed[i].name == group.name
+      and changed[i].circuits == group.circuits
+      and changed[i].reserved == (reserved.get(group.name) else group.reserved)
+  }
 }

@@ -121,7 +121,26 @@ pub State is saved_state.Stored {
     kept_one_load = tx.keeps_rule("a run takes one load, before any events", load_comes_first)
     proved require kept_one_load
 
+    // A replay starts from its original's rows, however long ago that was played.
+    inputs_stay = routes.all_changes(before.routes, (key, old_routes, _) => {
+      old_routes is none or not runs.has(key)
+    })
+      and loads.all_changes(before.loads, (key, old_load, _) => {
+        old_load is none or not runs.has(key)
+      })
+
+    kept_inputs = tx.keeps_rule("a run keeps its routes and its load", inputs_stay)
+    proved require kept_inputs
+
     viewer = access.writer_for(tx)
+    groups_stay = runs.all_changes(before.runs, (_, old_run, new_run) => {
+      was = viewer.read(old_run) else return true
+      now = viewer.read(new_run) else return true
+      now.switch.groups() == was.switch.groups()
+    })
+
+    tx.guard_rule("a run keeps its groups and their reservations", groups_stay)
+
     changed_runs = after.runs_changed_since(before)
     calls_match = changed_runs.all(id => after.calls_match_busy(viewer, id))
     tx.guard_rule("each busy circuit is held by one call", calls_match)

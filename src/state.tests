@@ -85,6 +85,24 @@ test "a run takes one load, before any events" {
     == "a run takes one load, before any events"
 }
 
+test "a run keeps its routes and its load" {
+  seeded: RunKey = ("ann", "seeded")
+  no_routes = Private("ann", Map<Text, Route>())
+  rule = "a run keeps its routes and its load"
+  expect is_allowed("ann", state => state.remove_run(seeded, Moment.epoch()))
+  expect broken_by(anns_state(), "ann", state => state.routes.put(seeded, no_routes)) == rule
+  expect broken_by(anns_state(), "ann", state => state.routes.remove(seeded)) == rule
+  expect broken_by(anns_state(), "ann", state => state.loads.remove(seeded)) == rule
+}
+
+test "a run keeps its groups and their reservations" {
+  switch = Switch([Group { ..york.groups[0], reserved: 1 }])
+  run = Run { ..run_with(0), switch, load: Progress { seed: 7, hours: 3 } }
+  expect broken_by(anns_state(), "ann", state => {
+    state.runs.put(("ann", "seeded"), Private("ann", run))
+  }) == "a run keeps its groups and their reservations"
+}
+
 test "each busy circuit is held by one call" {
   run: RunKey = ("ann", "run")
   second: CallKey = ("ann", "run", "second")
