@@ -47,6 +47,9 @@ fn play(edit state: State, viewer: Viewer, id: Str, events: [Event]) -> List<Ans
 
   claim never uses Switch.offer except [arrive]
 
+  // It writes only this run, and only its hours that aren't over.
+  claim if succeeds { only_advances(old state, state, viewer, id) }
+
   var run = viewer.open(state.runs.get(viewer.key(id))), answers = List<Answer>()
   if run.status() is not :open {
     fail error.conflict("this run's traffic comes from its load", code: "run_is_seeded")
@@ -54,6 +57,10 @@ fn play(edit state: State, viewer: Viewer, id: Str, events: [Event]) -> List<Ans
 
   routes = viewer.open(state.routes.get(viewer.key(id)))
   for i, event in events {
+    invariant only_advances(old state, state, viewer, id) and run.load is none
+    invariant viewer.read((old state).runs.row(viewer.key(id))) is some(was)
+      and run.clock_ms >= was.clock_ms
+
     key: CallKey = (viewer.planner(), id, event.call())
     at_ms = event.at_ms() else run.clock_ms
 
@@ -138,4 +145,22 @@ fn Event.at_ms(self) -> EventTime? {
     :arrival(arrival) => arrival.at_ms
     :release(release) => release.at_ms
   }
+}
+
+// ## The terms of the claims
+
+spec fn only_advances(before: State, after: State, viewer: Viewer, id: Str) -> Bool {
+  was = viewer.read(before.runs.row(viewer.key(id))) else return false
+  now = viewer.read(after.runs.row(viewer.key(id))) else return false
+  now.first_open_hour() >= was.first_open_hour()
+    and after.runs.differs_only_at(before.runs, viewer.key(id))
+    and every key: CallKey {
+      (key.0, key.1) == viewer.key(id) or after.calls.row(key) == before.calls.row(key)
+    }
+    and every key: (Text, Text, Int) {
+      identical(after.totals.row(key), before.totals.row(key))
+        or ((key.0, key.1) == viewer.key(id)
+          and key.2 >= was.first_open_hour()
+          and after.totals.row(key) is not none)
+    }
 }

@@ -57,19 +57,19 @@ fn post_load(caller: SignedIn<Text>, request: Request, id: Str, load: Load) -> R
     var run = viewer.open(state.runs.get(viewer.key(id)))
     _ = routes_of(load, viewer.open(state.routes.get(viewer.key(id))))
     run.begin_load(load.seed, load.hours())
-    queue(edit state, edit tx, id, run, load)
+    state.runs.put(viewer.key(id), Private(tx.user_id, run))
+    queue(edit state, edit tx, id, load)
     Accepted(run.summary(id)).respond()
   })
 }
 
-// Saves a run that has begun its load, along with the job that plays it.
-pub fn queue(edit state: State, edit tx: Tx, id: Str, run: Run, load: Load) {
+// Saves the load that a run has begun, along with the job that plays it.
+pub fn queue(edit state: State, edit tx: Tx, id: Str, load: Load) {
   planner = copy tx.user_id
 
   // A release at time 0 leaves no mark on the run itself, but every posted batch saves an hour.
   if state.totals.count_under((planner, id)) > 0 { fail has_traffic() }
 
-  state.runs.put((planner, id), Private(planner, run))
   state.loads.insert((planner, id), Private(planner, load))
   Playbacks {}.add(edit tx, planner, Playback { planner, run: id })
 }

@@ -33,13 +33,17 @@ fn start_replay(
 ) -> (Text, Run) {
   proved require viewer.planner() == tx.user_id
 
-  // The replay is saved with the original's load and routes. Only its reservations differ.
+  // The replay is saved with the original's load and routes.
   claim if succeeds {
     (from, to) = (viewer.key(id), viewer.key(result.0))
-    viewer.read(state.loads.row(to)) == viewer.read((old state).loads.row(from))
-      and viewer.read(state.routes.row(to)) == viewer.read((old state).routes.row(from))
-      and viewer.read((old state).runs.row(from)) is some(original)
-      and viewer.read(state.runs.row(to)) is some(run)
+    identical(state.loads.row(to), (old state).loads.row(from))
+      and identical(state.routes.row(to), (old state).routes.row(from))
+  }
+
+  // Its groups differ only in the reservations that were named.
+  claim if succeeds {
+    viewer.read((old state).runs.row(viewer.key(id))) is some(original)
+      and viewer.read(state.runs.row(viewer.key(result.0))) is some(run)
       and differ_only_by(changes.reserved, original.switch.groups(), run.switch.groups())
   }
 
@@ -53,8 +57,9 @@ fn start_replay(
 
   new_id = tx.new_id()
   routes = viewer.open(state.routes.get(viewer.key(id)))
+  state.runs.insert(viewer.key(new_id), Private(tx.user_id, run))
   state.routes.insert(viewer.key(new_id), Private(tx.user_id, routes))
-  playback.queue(edit state, edit tx, new_id, run, load)
+  playback.queue(edit state, edit tx, new_id, load)
   (new_id, run)
 }
 

@@ -31,6 +31,11 @@ pub fn Run.status(self) -> Status {
 
 pub fn Run.hour(self) -> Int { @clock_ms / hour_ms }
 
+// The hours before this one are over, and their figures are final.
+pub fn Run.first_open_hour(self) -> Int {
+  if @load is some(load) { load.hours_played } else { @hour() }
+}
+
 // An event from the past is refused, since the calls after it have already been routed.
 pub fn Run.move_clock(edit self, to_ms: EventTime) {
   if to_ms < @clock_ms {

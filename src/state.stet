@@ -141,6 +141,12 @@ pub State is saved_state.Stored {
 
     tx.guard_rule("a run keeps its groups and their reservations", groups_stay)
 
+    past_hours_stay = after.keeps_past_hours(before, viewer)
+    kept_past_hours = tx.keeps_rule("an hour that's over never changes", past_hours_stay)
+    proved require kept_past_hours
+
+    tx.guard_rule("a run's counts only rise", after.counts_rise(before, viewer))
+
     changed_runs = after.runs_changed_since(before)
     calls_match = changed_runs.all(id => after.calls_match_busy(viewer, id))
     tx.guard_rule("each busy circuit is held by one call", calls_match)
@@ -160,6 +166,36 @@ pub State is saved_state.Stored {
       message: "You already have 100 runs. Delete one first.",
     )
   }
+}
+
+// No finished hour is written, no stored hour is removed before its run is, and no hour is
+// reopened.
+fn State.keeps_past_hours(self, before: State, viewer: Viewer) -> Bool {
+  rows_stay = @totals.all_changes(before.totals, ((planner, id, hour), _, new_totals) => {
+    was = viewer.read(before.runs.get((planner, id))) else return true
+    not @runs.has((planner, id)) or (new_totals is not none and hour >= was.first_open_hour())
+  })
+
+  rows_stay and @runs.all_changes(before.runs, (_, old_run, new_run) => {
+    was = viewer.read(old_run) else return true
+    now = viewer.read(new_run) else return true
+    now.first_open_hour() >= was.first_open_hour()
+  })
+}
+
+// An hour's figures are the difference from the row before it, so this keeps them from being
+// negative.
+fn State.counts_rise(self, before: State, viewer: Viewer) -> Bool {
+  @totals.all_changes(before.totals, (key, old_totals, new_totals) => {
+    now = viewer.read(new_totals) else return true
+    previous = @totals.all().under((key.0, key.1)).before(key).reversed().limit(1).values()
+    follows(now, viewer.read(old_totals)) and follows(now, viewer.read(previous.first()))
+  })
+}
+
+fn follows(totals: [Counts], earlier: List<Counts>?) -> Bool {
+  was = earlier else return true
+  totals.size == was.size and every i, counts in totals { counts.follows(was[i]) }
 }
 
 // Returns the id of each run whose own row, calls or totals differ.
@@ -191,11 +227,11 @@ fn State.calls_match_busy(self, viewer: Viewer, id: Str) -> Bool {
 }
 
 fn State.hours_add_up(self, viewer: Viewer, id: Str) -> Bool {
-  latest = @totals.all().under(viewer.key(id)).reversed().limit(1).values()
+  latest = @totals.all().under(viewer.key(id)).reversed().limit(1).to_list()
   run = viewer.read(@runs.get(viewer.key(id))) else return latest.is_empty()
-  if latest is [totals] {
-    viewer.read(totals) == run.switch.totals()
+  if latest is [((_, _, hour), totals)] {
+    hour == run.hour() and viewer.read(totals) == run.switch.totals()
   } else {
-    run.switch.arrivals == 0
+    run.switch.arrivals == 0 and run.clock_ms == 0
   }
 }

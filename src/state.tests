@@ -2,7 +2,7 @@
 // would notice if a rule were weakened or removed.
 import ./load { Demand }
 import ./network { Destination, Group }
-import ./run { Progress }
+import ./run { Progress, hour_ms }
 import ./switch { Switch }
 
 const york = Network {
@@ -122,10 +122,54 @@ test "each busy circuit is held by one call" {
 
 test "a run's hours add up to its totals" {
   (same, more) = (run_with(1).switch.totals(), run_with(2).switch.totals())
-  expect is_allowed("ann", state => state.totals.put(("ann", "run", 1), Private("ann", same)))
+  later = Run { ..run_with(1), clock_ms: hour_ms }
+  expect is_allowed("ann", state => save(edit state, "ann", "run", later))
+  expect not is_allowed("ann", state => state.totals.put(("ann", "run", 0), Private("ann", more)))
   expect not is_allowed("ann", state => state.totals.put(("ann", "run", 1), Private("ann", more)))
   expect not is_allowed("ann", state => state.totals.remove(("ann", "run", 0)))
   expect not is_allowed("ann", state => state.totals.put(("ann", "gone", 0), Private("ann", same)))
+
+  // The last hour is the one that the run's clock is in.
+  expect not is_allowed("ann", state => state.totals.put(("ann", "run", 1), Private("ann", same)))
+  expect not is_allowed("ann", state => state.runs.put(("ann", "run"), Private("ann", later)))
+}
+
+// Saves Ann's seeded run as it is at the end of `hour`.
+fn play_hour(edit state: State, hour: Size, calls_so_far: Size) {
+  var run = Run { ..run_with(0), load: Progress { seed: 7, hours: 3, hours_played: hour } }
+  run.end_hour(hour, run_with(calls_so_far).switch)
+  save(edit state, "ann", "seeded", run)
+}
+
+test "an hour that's over never changes" {
+  var played = anns_state()
+  save(edit played, "ann", "run", Run { ..run_with(1), clock_ms: 2 * hour_ms })
+  for hour in 0..2 { play_hour(edit played, hour, 1) }
+  expect broken_by(played, "ann", state => play_hour(edit state, 2, 1)) is none
+
+  // The posted run has no row for hour 1, and the seeded one's is its last.
+  (id, hour) = (each("run", "seeded"), each(0, 1))
+  rule = "an hour that's over never changes"
+  no_calls = Private("ann", run_with(0).switch.totals())
+  expect broken_by(played, "ann", state => state.totals.put(("ann", id, hour), no_calls)) == rule
+  expect broken_by(played, "ann", state => state.totals.remove(("ann", id, 0))) == rule
+  expect broken_by(played, "ann", state => state.remove_run(("ann", id), Moment.epoch())) is none
+
+  // Nor can it be opened again.
+  rewound = Private("ann", run_with(1))
+  expect broken_by(played, "ann", state => state.runs.put(("ann", id), rewound)) == rule
+}
+
+test "a run's counts only rise" {
+  rule = "a run's counts only rise"
+  expect broken_by(anns_state(), "ann", state => save(edit state, "ann", "run", run_with(0)))
+    == rule
+  for (calls_so_far, broken) in [(1, some(rule)), (2, none), (3, none)] {
+    expect broken_by(anns_state(), "ann", state => {
+      play_hour(edit state, 0, 2)
+      play_hour(edit state, 1, calls_so_far)
+    }) == broken
+  }
 }
 
 test "a planner has at most 100 networks" {

@@ -26,6 +26,15 @@ pub fn Counts.since(self, earlier: Counts) -> Counts {
   }
 }
 
+// Returns whether no count is lower than it was `earlier`, as `since` needs.
+pub fn Counts.follows(self, earlier: Counts) -> Bool {
+  @first_choice_offered >= earlier.first_choice_offered
+    and @first_choice_carried >= earlier.first_choice_carried
+    and @overflow_offered >= earlier.overflow_offered
+    and @overflow_carried >= earlier.overflow_carried
+    and @blocked >= earlier.blocked
+}
+
 // A trunk group in use.
 pub type Trunk {
   pub readonly group: Group,
