@@ -1,0 +1,183 @@
+// The whole server against a plain model, on generated networks. The model is written from SPEC.md
+// and NOTES.md. It goes by names and keeps a list of every try, and shares no code with the router.
+import json
+import server/scenarios { TestClient }
+import ./network { Destination, Group, Network }
+import ./scenes { arrival_of, hours_of, new_run, post_events, release_of, sign_up, with_server }
+
+with scenarios
+
+// ## The model
+
+// `blocked` is the first try of a call that nobody carried.
+type Fate = carried | refused | blocked
+data Try { hour: Int, group: Text, is_overflow: Bool, fate: Fate }
+
+type Model {
+  network: Network,
+  clock_ms: Int = 0,
+  carriers: Map<Text, Text> = Map(),  // of the calls in progress
+  tries: List<Try> = [],
+}
+
+fn Model.hour(self) -> Int { @clock_ms / 3_600_000 }
+fn Model.busy(self, group: Str) -> Int { @carriers.count((_, carrier) => carrier == group) }
+
+// Returns the group that carries the call.
+fn Model.arrive(edit self, call: Str, to: Str) -> Text? {
+  destination = @network.destinations.first_where(it => it.name == to) else panic("no such place")
+  first_try = @tries.size
+  for name in [destination.first_choice] + destination.alternates {
+    group = @network.groups.first_where(it => it.name == name) else panic("no such group")
+    is_overflow = name != destination.first_choice
+    has_room = group.circuits - @busy(name) > if is_overflow { group.reserved } else { 0 }
+    fate = if has_room { Fate.carried } else { Fate.refused }
+    @tries.push(Try { hour: @hour(), group: name, is_overflow, fate })
+    if has_room {
+      @carriers[call] = name
+      return name
+    }
+  }
+
+  @tries[first_try].fate = :blocked
+  none
+}
+
+// Returns a group's five counts among `tries`, in the order that the server shows them.
+fn counts_in(tries: [Try], group: Str) -> List<Int> {
+  first = tries.filter(it => it.group == group and not it.is_overflow)
+  overflow = tries.filter(it => it.group == group and it.is_overflow)
+  [
+    first.size,
+    first.count(it => it.fate is :carried),
+    overflow.size,
+    overflow.count(it => it.fate is :carried),
+    first.count(it => it.fate is :blocked),
+  ]
+}
+
+fn Model.csv_rows(self) -> List<Text> {
+  var rows = List<Text>()
+  for hour in 0..=@hour() {
+    for group in @network.groups {
+      n = counts_in(@tries.filter(it => it.hour == hour), group.name)
+      blocking = if n[0] == 0 { "" } else { (F64(n[4]) / F64(n[0])).to_fixed(6) }
+      rows.push(
+        "{hour},{group.name},{group.circuits},{group.reserved},"
+          + "{n[0]},{n[1]},{n[2]},{n[3]},{n[1] + n[3]},{n[4]},{blocking}"
+      )
+    }
+  }
+
+  rows
+}
+
+const shown_counts: List<Text> = [
+  "first_choice_offered", "first_choice_carried", "overflow_offered", "overflow_carried", "blocked",
+]
+
+// Compares all that a board and a download show.
+fn expect_same(model: Model, client: TestClient, run: Str) {
+  shown = client.get(run)
+  expect shown.int_at("run.clock_ms") == model.clock_ms
+  expect shown.int_at("run.arrivals") == model.tries.count(it => not it.is_overflow)
+  expect shown.int_at("run.carried") == model.tries.count(it => it.fate is :carried)
+  expect shown.int_at("run.blocked") == model.tries.count(it => it.fate is :blocked)
+  for i, group in model.network.groups {
+    expect shown.int_at("groups.{i}.busy") == model.busy(group.name)
+    expect shown_counts.map(name => shown.int_at("groups.{i}.{name}"))
+      == counts_in(model.tries, group.name)
+  }
+
+  expect hours_of(client, run)[1..] == model.csv_rows()
+}
+
+// ## Generated networks
+
+type Few = Int where 0 <= it <= 2
+type Trunk = west | east | north
+type Place = york | hull | leeds
+data Shape { open: Few, reserved: Few }
+data Plan { shapes: [Shape; 3], routes: [[Trunk; 3]; 3] }  // A route's repeats are left out.
+
+fn Plan.network(self) -> Network {
+  groups = Trunk.all.map(trunk => {
+    Shape { open, reserved } = @shapes[Int(trunk)]
+    Group { name: trunk.name, circuits: open + reserved, reserved }
+  })
+
+  destinations = Place.all.map(place => {
+    var names = List<Text>()
+    for trunk in @routes[Int(place)] { names.push_unique(trunk.name) }
+    Destination { name: place.name, first_choice: names[0], alternates: names[1..].map(it => it) }
+  })
+
+  Network { groups, destinations }
+}
+
+fn run_on(client: TestClient, network: Network) -> Text {
+  expect client.put("/networks/drawn", json.encode(network)).status() == 204
+  new_run(client, "drawn")
+}
+
+// ## Posted events
+
+type Gap = no_time | one_ms | to_last_ms_of_hour | two_hours
+type CallId = Int where 0 <= it <= 7
+data Event { call: CallId, destination: Place?, gap: Gap }  // A release has no destination.
+type Batch = List<Event> where 1 <= it.size <= 5
+type Batches = List<Batch> where it.size <= 8
+
+fn Model.time_after(self, gap: Gap) -> Int? {
+  match gap {
+    :no_time => none
+    :one_ms => @clock_ms + 1
+    :to_last_ms_of_hour => (@hour() + 1) * 3_600_000 - 1
+    :two_hours => @clock_ms + 7_200_000
+  }
+}
+
+// Returns the event's answer, or none if it's refused.
+fn Model.answer(edit self, call: Str, destination: Place?) -> Text? {
+  (outcome, group) = if destination is some(place) {
+    if @carriers.has(call) { return none }
+    carrier = @arrive(call, place.name)
+    (if carrier is none { "blocked" } else { "carried" }, carrier)
+  } else {
+    carrier = @carriers.swap_remove(call)
+    (if carrier is none { "not_in_progress" } else { "released" }, carrier)
+  }
+
+  answer = json.object().put("call", call).put("outcome", outcome)
+  if group is some(name) { answer.put("group", name).finish() } else { answer.finish() }
+}
+
+test "posted events agree with the model" (plan: Plan, batches: Batches) {
+  with_server(() => {
+    ann = sign_up("ann")
+    run = run_on(ann, plan.network())
+    var model = Model { network: plan.network() }
+    for batch in batches {
+      var next = copy model, events = List<Text>(), answers = List<Text?>()
+      for Event { call, destination, gap } in batch {
+        at_ms = next.time_after(gap)
+        events.push(match destination {
+          some(place) => arrival_of("{call}", place.name, at_ms)
+          none => release_of("{call}", at_ms)
+        })
+
+        next.clock_ms = at_ms else next.clock_ms
+        answers.push(next.answer("{call}", destination))
+      }
+
+      reply = post_events(ann, run, events)
+      if answers.has(none) {
+        expect reply.text_at("error") == "call_in_progress"
+      } else {
+        expect reply.json_at("results") == "[" + answers.filter_map(it => it).join(",") + "]"
+        model = next
+        expect_same(model, ann, run)
+      }
+    }
+  })
+}
