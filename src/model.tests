@@ -1,9 +1,13 @@
 // The whole server against a plain model, on generated networks. The model is written from SPEC.md
 // and NOTES.md. It goes by names and keeps a list of every try, and shares no code with the router.
+// It takes a seed's calls from the real generator, which has its own tests.
 import json
 import server/scenarios { TestClient }
+import ./load { Demand, Load }
 import ./network { Destination, Group, Network }
-import ./scenes { arrival_of, hours_of, new_run, post_events, release_of, sign_up, with_server }
+import ./scenes {
+  arrival_of, await_finish, hours_of, new_run, north, post_events, release_of, sign_up, with_server,
+}
 
 with scenarios
 
@@ -178,6 +182,69 @@ test "posted events agree with the model" (plan: Plan, batches: Batches) {
         model = next
         expect_same(model, ann, run)
       }
+    }
+  })
+}
+
+// ## Seeded loads and their replays
+
+// With a mean hold of 20 minutes, these rates range from silence to overload.
+data Stream { destination: Place, rates: [Few; 3] }
+type Streams = List<Stream> where 1 <= it.size <= 4
+
+fn load_of(seed: Int, streams: [Stream]) -> Load {
+  demands = streams.map(stream => Demand {
+    destination: stream.destination.name,
+    calls_per_hour: stream.rates.map(rate => rate * rate * 5),
+    mean_hold_seconds: 1_200,
+  })
+
+  Load { seed, demands }
+}
+
+fn model_after(network: Network, load: Load) -> Model {
+  var model = Model { network }, ends_ms = Map<Text, Int>()
+  for hour in 0..load.hours() {
+    for i, arrival in load.arrivals_in(hour) {
+      model.clock_ms = arrival.at_ms
+      model.carriers.retain((call, _) => ends_ms[call] > arrival.at_ms)
+      ends_ms["{hour} {i}"] = arrival.ends_ms
+      _ = model.arrive("{hour} {i}", load.demands[arrival.demand].destination)
+    }
+  }
+
+  model.clock_ms = load.hours() * 3_600_000 - 1
+  model.carriers.retain((call, _) => ends_ms[call] >= load.hours() * 3_600_000)
+  model
+}
+
+// Both runs are compared with a model that's given the same calls, so any call that a reservation
+// added, dropped or moved would show.
+test "a load and its replay agree with the model" (
+  plan: Plan,
+  seed: Int,
+  streams: Streams,
+  reservations: [Few?; 3],
+) {
+  with_server(() => {
+    ann = sign_up("ann")
+    (run, load) = (run_on(ann, plan.network()), load_of(seed, streams))
+    expect ann.post("{run}/load", json.encode(load)).status() == 202
+
+    var changed = plan.network(), reserved = json.object()
+    for i, wanted in reservations {
+      edit group = changed.groups[i]
+      group.reserved = min(wanted else continue, group.circuits)
+      reserved = reserved.put(group.name, group.reserved)
+    }
+
+    // The original may still be playing, and the planner's network has been replaced.
+    expect ann.put("/networks/drawn", north).status() == 204
+    created = ann.post("{run}/replays", json.object().object("reserved", reserved).finish())
+    replay = "/runs/{created.text_at("run.id")}"
+    for (path, network) in [(run, plan.network()), (replay, changed)] {
+      await_finish(ann, path)
+      expect_same(model_after(network, load), ann, path)
     }
   })
 }
