@@ -3,6 +3,7 @@ import server/http { Request, SignedIn }
 import server/updates
 import server/verbs { Verbs }
 import ./access
+import ./run_routes
 import ./state { database }
 
 pub fn add_routes(edit router: http.Router<Text>) { router.stream("GET /runs/:id/board", watch) }
@@ -12,6 +13,6 @@ pub fn add_routes(edit router: http.Router<Text>) { router.stream("GET /runs/:id
 fn watch(caller: SignedIn<Text>, edit out: http.Stream, request: Request, id: Str) {
   viewer = access.viewer_for(caller)
   updates.notify_on_change(request, caller.id, edit out, () => {
-    some(viewer.open(database.state().runs.get(viewer.key(id))).view(id))
+    some(run_routes.view_of(database.state(), viewer, id))
   })
 }

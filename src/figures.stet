@@ -1,11 +1,12 @@
 // A run's hour-by-hour figures, as CSV.
 import csv
 import server/http { Request, Response, SignedIn }
+import server/private_rows { Private }
 import server/sheets
 import server/verbs { Verbs }
-import ./access
+import ./access { Viewer }
 import ./network { Group }
-import ./state { database }
+import ./state { State, database }
 import ./switch { Counts }
 
 pub fn add_routes(edit router: http.Router<Text>) {
@@ -21,28 +22,39 @@ const columns: List<Text> = [
 fn download(caller: SignedIn<Text>, request: Request, id: Str) -> Response {
   database.read(request, state => {
     viewer = access.viewer_for(caller)
-    trunks = viewer.open(state.runs.get(viewer.key(id))).switch.trunks
-    var sheet = csv.Writer.for_people(',', [:general, :words])
-    sheet.write_row(columns)
+    sheets.download("run-{id}.csv", sheet_of(history_of(state, viewer, id), viewer))
+  })
+}
 
-    var next_hour = 0, earlier = List.filled(trunks.size, Counts {})
-    for row in state.totals.all().under(viewer.key(id)) {
-      hour = row.key().2
-      totals = viewer.open(row.value())
-      for quiet_hour in next_hour..hour {
-        for trunk in trunks { sheet.write_row(cells(quiet_hour, trunk.group, Counts {})) }
-      }
+// A run's groups, and each stored hour with their totals at its end.
+pub data History { groups: List<Group>, hours: List<(Int, Private<List<Counts>>?)> }
 
-      for i, trunk in trunks {
-        sheet.write_row(cells(hour, trunk.group, totals[i].since(earlier[i])))
-      }
+pub fn history_of(state: State, viewer: Viewer, id: Str) -> History {
+  groups = viewer.open(state.runs.get(viewer.key(id))).switch.groups()
+  keys = state.totals.keys_in(:under(viewer.key(id)))
+  History { groups, hours: keys.map(key => (key.2, state.totals.get(key))) }
+}
 
-      next_hour = hour + 1
-      earlier = totals
+fn sheet_of(history: History, viewer: Viewer) -> csv.Writer {
+  var sheet = csv.Writer.for_people(',', [:general, :words])
+  sheet.write_row(columns)
+
+  var next_hour = 0, earlier = List.filled(history.groups.size, Counts {})
+  for (hour, row) in history.hours {
+    totals = viewer.open(row)
+    for quiet_hour in next_hour..hour {
+      for group in history.groups { sheet.write_row(cells(quiet_hour, group, Counts {})) }
     }
 
-    sheets.download("run-{id}.csv", sheet)
-  })
+    for i, group in history.groups {
+      sheet.write_row(cells(hour, group, totals[i].since(earlier[i])))
+    }
+
+    next_hour = hour + 1
+    earlier = totals
+  }
+
+  sheet
 }
 
 fn cells(hour: Int, group: Group, counts: Counts) -> List<Text> {

@@ -18,6 +18,7 @@ import ./figures
 import ./generator_keys
 import ./network_routes
 import ./playback
+import ./privacy
 import ./replays
 import ./run_routes
 import ./state { database }

@@ -49,6 +49,20 @@ test "nobody else can tell that Ann has a network and a run" {
   })
 }
 
+test "nobody else can tell what traffic Ann's runs have had" {
+  set_time_limit(2m)
+  two_worlds.run(with_server, worlds => {
+    (ann, bo) = (planner("ann"), set_up_customer("bo"))
+    (posted, seeded) = (new_run(ann), new_run(ann))
+    _ = worlds.secretly(owner: ann, outsiders: bo.people + [anonymous()], () => {
+      // Bo has a call in progress with this id too.
+      _ = post_events(ann, posted, [arrival_of("bo 2", "york", 9_000_000)])
+      _ = ann.post("{seeded}/load", rush_hour)
+      ann.post("{seeded}/replays", `{"reserved":{"tandem":0}}`)
+    })
+  })
+}
+
 test "an old session needs the password to delete the account" {
   with_server(() => {
     ann = planner("ann")

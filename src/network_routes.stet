@@ -4,9 +4,9 @@ import json { Json }
 import server/http { Request, Response, SignedIn }
 import server/private_rows { Private }
 import server/verbs { Verbs }
-import ./access
+import ./access { Viewer }
 import ./network { Name, Network }
-import ./state { database }
+import ./state { State, database }
 
 pub fn add_routes(edit router: http.Router<Text>) {
   router.with(http.Options { max_body: 4 << 20, cpu: 1s }, group => {
@@ -30,17 +30,19 @@ fn define(caller: SignedIn<Text>, request: Request, name: Name, network: Network
 data NetworkList is Json { networks: List<Text> }
 
 fn list(caller: SignedIn<Text>, request: Request) -> NetworkList {
-  database.read(request, state => {
-    keys = state.networks.all().under(access.viewer_for(caller).planner()).keys()
-    NetworkList { networks: keys.map(((_, name)) => copy name) }
-  })
+  database.read(request, state => NetworkList { networks: names(state, access.viewer_for(caller)) })
+}
+
+pub fn names(state: State, viewer: Viewer) -> List<Text> {
+  state.networks.keys_in(:under(viewer.planner())).map(((_, name)) => copy name)
 }
 
 fn show(caller: SignedIn<Text>, request: Request, name: Name) -> Network {
-  database.read(request, state => {
-    viewer = access.viewer_for(caller)
-    viewer.open(state.networks.get(viewer.key(name)))
-  })
+  database.read(request, state => named(state, access.viewer_for(caller), name))
+}
+
+pub fn named(state: State, viewer: Viewer, name: Str) -> Network {
+  viewer.open(state.networks.get(viewer.key(name)))
 }
 
 fn delete(caller: SignedIn<Text>, request: Request, name: Name) -> Response {

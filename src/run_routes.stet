@@ -59,22 +59,25 @@ fn start_run(edit state: State, viewer: Viewer, id: Str, name: Name, now: Moment
 data RunList is Json { runs: List<Summary> }
 
 fn list(caller: SignedIn<Text>, request: Request) -> RunList {
-  database.read(request, state => {
-    viewer = access.viewer_for(caller)
-    var runs = List<Summary>()
-    for row in state.runs.all().under(viewer.planner()) {
-      runs.push(viewer.open(row.value()).summary(row.key().1))
-    }
+  database.read(request, state => RunList { runs: summaries(state, access.viewer_for(caller)) })
+}
 
-    RunList { runs }
-  })
+pub fn summaries(state: State, viewer: Viewer) -> List<Summary> {
+  keys = state.runs.keys_in(:under(viewer.planner()))
+  summaries_of(keys.map(key => (key.1, state.runs.get(key))), viewer)
+}
+
+// This isn't given the table, so privacy.stet's proof needn't look inside it.
+fn summaries_of(rows: [(Text, Private<Run>?)], viewer: Viewer) -> List<Summary> {
+  rows.map(((id, row)) => viewer.open(row).summary(id))
 }
 
 fn show(caller: SignedIn<Text>, request: Request, id: Str) -> RunView {
-  database.read(request, state => {
-    viewer = access.viewer_for(caller)
-    viewer.open(state.runs.get(viewer.key(id))).view(id)
-  })
+  database.read(request, state => view_of(state, access.viewer_for(caller), id))
+}
+
+pub fn view_of(state: State, viewer: Viewer, id: Str) -> RunView {
+  viewer.open(state.runs.get(viewer.key(id))).view(id)
 }
 
 fn delete(caller: SignedIn<Text>, request: Request, id: Str) -> Response {

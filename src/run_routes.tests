@@ -37,6 +37,7 @@ test "a planner has at most 100 runs" {
     first = new_run(ann)
     for _ in 1..100 { _ = new_run(ann) }
     expect ann.post("/runs", `{"network":"north"}`).status() == 409
+    _ = new_run(planner("bo"))
     expect ann.delete(first).status() == 204
     _ = new_run(ann)
   })

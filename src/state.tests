@@ -175,6 +175,9 @@ test "a run's counts only rise" {
 test "a planner has at most 100 networks" {
   expect is_allowed("ann", state => for i in 1..100 { add_network(edit state, "ann", i) })
   expect not is_allowed("ann", state => for i in 1..101 { add_network(edit state, "ann", i) })
+
+  // Ann's don't count against Bo, or he could tell how many she has.
+  expect is_allowed("bo", state => for i in 0..100 { add_network(edit state, "bo", i) })
 }
 
 test "a removed planner's rows are deleted, and nobody else's are" {
