@@ -18,6 +18,17 @@ test "a key feeds its own planner's runs until it's revoked" {
   })
 }
 
+test "a key ends with its planner's account, even if the name is taken again" {
+  with_server(() => {
+    ann = planner("ann")
+    generator = new_generator(ann)
+    expect ann.delete("/me").status() == 204
+    scenarios.wait(1m)
+    run = new_run(planner("ann"))
+    expect post_events(generator, run, [arrival_of("a", "york")]).status() == 401
+  })
+}
+
 test "a key can't read figures, change a network, delete a run or make another key" {
   with_server(() => {
     ann = planner("ann")

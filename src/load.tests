@@ -41,6 +41,20 @@ test "a seed keeps giving the same calls, and other seeds and hours give others"
   expect times != load.arrivals_in(1).map(arrival => arrival.at_ms - hour_ms)
 }
 
+// A replay draws its calls again, so any change to these numbers would spoil planners' comparisons.
+test "a seed's calls stay the same from one release to the next" {
+  demands = [demand([900, 0, 40], 30), demand([0, 0, 0]), demand([70, 0, 2_000], 86_400)]
+  for (seed, expected) in [
+    (0, (3_066, 258_760_553_497)),
+    (-1, (2_984, 251_226_108_890)),
+    (Int.max_value(), (3_152, 268_083_208_601)),
+  ] {
+    calls = [0, 1, 2].flat_map(hour => Load { seed, demands }.arrivals_in(hour))
+    checksum = calls.sum(call => (call.demand + 1) * call.at_ms + call.ends_ms)
+    expect (calls.size, checksum) == expected
+  }
+}
+
 fn is_accepted(demands: List<Demand>) -> Bool {
   Load { seed: 0, demands }.check() catch _ { return false }
   true
