@@ -35,9 +35,11 @@ fn start_replay(
 
   // The replay is saved with the original's load and routes.
   claim if succeeds {
-    (from, to) = (viewer.key(id), viewer.key(result.0))
-    identical(state.loads.row(to), (old state).loads.row(from))
-      and identical(state.routes.row(to), (old state).routes.row(from))
+    identical(state.loads.row(viewer.key(result.0)), (old state).loads.row(viewer.key(id)))
+  }
+
+  claim if succeeds {
+    identical(state.routes.row(viewer.key(result.0)), (old state).routes.row(viewer.key(id)))
   }
 
   // Its groups differ only in the reservations that were named.
@@ -50,6 +52,9 @@ fn start_replay(
   original = viewer.open(state.runs.get(viewer.key(id)))
   load = viewer.read(state.loads.get(viewer.key(id)))
     else fail error.conflict("only a run with a seeded load can be replayed", code: "no_load")
+
+  // Wrapping the load again gives the same row. Saying so here shortens the search for a proof.
+  prove identical(state.loads.row(viewer.key(id)), some(Private(tx.user_id, load)))
 
   switch = Switch(with_reservations(original.switch.groups(), changes.reserved))
   var run = Run { network: original.network, created_at: tx.now, switch, replay_of: id }

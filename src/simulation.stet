@@ -101,6 +101,7 @@ fn Simulation.release_through(edit self, now_ms: Int) {
     @held.pop(ends_sooner)
   }
 
+  // The heap's first call hasn't ended, so no other has.
   proof heap_root_is_minimum(@held.items(), ends_sooner)
 }
 
