@@ -88,7 +88,9 @@ fn expect_same(model: Model, client: TestClient, run: Str) {
   expect shown.int_at("run.carried") == model.tries.count(it => it.fate is :carried)
   expect shown.int_at("run.blocked") == model.tries.count(it => it.fate is :blocked)
   for i, group in model.network.groups {
-    expect shown.int_at("groups.{i}.busy") == model.busy(group.name)
+    expect shown.text_at("groups.{i}.name") == group.name
+    expect ["circuits", "reserved", "busy"].map(name => shown.int_at("groups.{i}.{name}"))
+      == [Int(group.circuits), group.reserved, model.busy(group.name)]
     expect shown_counts.map(name => shown.int_at("groups.{i}.{name}"))
       == counts_in(model.tries, group.name)
   }
@@ -244,6 +246,7 @@ test "a load and its replay agree with the model" (
     replay = "/runs/{created.text_at("run.id")}"
     for (path, network) in [(run, plan.network()), (replay, changed)] {
       await_finish(ann, path)
+      expect ann.get(path).int_at("run.load.seed") == seed
       expect_same(model_after(network, load), ann, path)
     }
   })

@@ -114,6 +114,7 @@ test "each busy circuit is held by one call" {
   expect not is_allowed("ann", state => save(edit state, "ann", "run", run_with(2)))
   expect not is_allowed("ann", state => state.calls.put(second, Call { group: each(0, 1) }))
   expect not is_allowed("ann", state => state.calls.remove(("ann", "run", "first")))
+  expect not is_allowed("ann", state => state.calls.put(("ann", "seeded", "a"), Call { group: 0 }))
   expect not is_allowed("ann", state => {
     state.runs.remove(run)
     state.totals.remove(("ann", "run", 0))

@@ -47,3 +47,15 @@ test "each try is counted where it's made, and a blocked call at its first choic
     Counts {},
   ]
 }
+
+test "counts don't follow earlier ones if any of the five has fallen" {
+  for one in [
+    Counts { first_choice_offered: 1 },
+    Counts { first_choice_carried: 1 },
+    Counts { overflow_offered: 1 },
+    Counts { overflow_carried: 1 },
+    Counts { blocked: 1 },
+  ] {
+    expect one.follows(Counts {}) and one.follows(one) and not Counts {}.follows(one)
+  }
+}
