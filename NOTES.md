@@ -17,6 +17,8 @@
 5. Every arrival ends up either carried on exactly one group or counted as blocked.
 6. Replaying a seed offers the very same calls, whatever the reservations are.
 7. Nobody sees or changes another planner's networks and runs.
+8. An hour's figures never change once it's over, and a run's hours add up to its totals.
+9. A run keeps the groups, reservations and routes that it started with, and its load once it has one.
 
 ## Other rules that a user would notice
 - A route that lists a group twice is refused when it's defined, and so is a reservation that's larger

@@ -82,26 +82,64 @@ and 1,000 destinations, each with up to 20 alternates. A run covers up to 744 ho
 
 ## How sure it is
 
-**Proved,** of the one router that posted calls and seeded loads both use:
+### Proved
+
+The proofs say nothing about a call that panics, and those about stored rows trust the store.
+
+Of the one router that posted calls and seeded loads both use:
 - An overflow call seizes a circuit only when idle circuits exceed the reservation, and a first-choice
   call gets its group whenever a circuit there is idle.
 - A busy count stays between zero and the group's size.
-- A call takes the first group on its route that has room, and tries none twice. A route is the first
-  choice and then the alternates as declared. Finding a destination's route is only tested.
-- Every arrival is counted once, as carried on one group or as blocked, so a run's `arrivals` is its
-  `carried` plus its `blocked`.
+- A call takes the first group on its route that has room, and tries none twice.
+- Each try is counted once, at the group that was tried, as first choice or as overflow. Every arrival
+  is counted as carried on one group or as blocked at its first choice, so a run's `arrivals` is its
+  `carried` plus its `blocked`. Turning a group's counts into JSON and CSV is only tested.
 
-It's also proved that a replay's groups differ only in the reservations that were named, and that no
-write for one planner changes another's networks or runs.
+Of routes:
+- A run starts with its network's groups, and a route for each destination: the first choice, and then
+  the alternates as declared.
+- A call, posted or seeded, is offered on the run's route for its own destination. A posted call's
+  answer names the group that took it, and releasing it frees one circuit there. Going through a batch
+  in order, and keeping the clock, are only tested.
 
-**Checked at run time,** refusing the change if it fails: no circuit is released on an idle group,
-each busy circuit of a posted run is held by exactly one call, and a run's stored hours end at its
-totals.
+Of seeded loads:
+- A group's busy count is the number of calls in progress on it. An arrival finds the circuits of
+  calls that have ended free, even if they ended in its own millisecond, and the rest still held.
+  That the end of an hour frees none early is only tested.
+- Each hour offers just the calls that are drawn from the load for that hour, whatever the groups and
+  their reservations are. How they're drawn is only tested.
+- A replay has its original's load and routes, and groups that differ only in the reservations that
+  were named. So it's offered the same calls.
 
-**Only tested:**
-- Seeded traffic: its rates and holding times, and its blocking against Erlang B, the theory of trunk
-  reservation and a plain model.
-- That a replay offers the same calls, and that a load ends with the same figures after a crash.
-- Which hour a call counts in, the CSV and the board.
+Of every change to the stored data, by any route or job:
+- No change for one planner touches another's networks or runs.
+- A run gets at most one load, and only while it has no figures. It keeps its routes and its load
+  until it's deleted.
+- Once an hour is over, its stored figures never change.
+
+Of privacy: nobody else's networks or runs make any difference to the networks, runs, lists and hourly
+figures that are looked up for a planner, or to a refusal. That proof (src/privacy.stet) trusts each
+handler to pass its real caller, and doesn't cover the replies to writes, keys or timing.
+
+### Checked at run time
+
+A change is refused unless:
+- No circuit is released on an idle group, and each busy circuit of a posted run is held by exactly
+  one call.
+- A run keeps its groups and their reservations.
+- A run's stored counts only rise from hour to hour, and end at its totals, in its clock's hour.
+- The planner has at most 100 networks and 100 runs.
+
+### Only tested
+
+- That valid networks, batches, loads and replays are accepted. On generated networks, their answers,
+  the board's figures and the CSV are compared with a plain model (src/model.tests). That includes
+  which hour a call counts in.
+- Seeded traffic: its rates, order and holding times, its blocking against Erlang B and the theory of
+  trunk reservation, and that a seed gives the same calls as in earlier releases.
+- That a load is played to its end, with the same figures after a crash.
+- That any posted event keeps a run from taking a load, and that a seeded run takes no events.
+- That a board is told of changes.
 - That answers survive crashes and disk faults, and that a retry with its key isn't counted twice.
-- What a key may do, and that planners can't see each other's work.
+- That every signed-in route but the two marked * refuses a generator's key, and that no reply to a
+  read or a write gives away another planner's work.
