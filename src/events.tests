@@ -43,6 +43,27 @@ test "releasing a call that's blocked, unknown, already released or another run'
   })
 }
 
+test "a call is known by its exact id" {
+  longest = "x".repeat(63)
+  (one, other) =
+    each(("a", "A"), ("a", "a "), ("7", "07"), ("\u{e9}", "e\u{301}"), ("{longest}1", "{longest}2"))
+
+  with_server(() => {
+    ann = planner("ann")
+    run = new_run(ann)
+    events = [
+      arrival_of(one, "york"),
+      release_of(other),
+      arrival_of(other, "york"),
+      release_of(one),
+    ]
+    reply = post_events(ann, run, events)
+    expect outcomes(reply)
+      == ["carried direct", "not_in_progress -", "carried tandem", "released direct"]
+    expect reply.text_at("results.2.call") == other and busy(ann, run) == [0, 1]
+  })
+}
+
 test "one bad event refuses its whole batch" {
   with_server(() => {
     ann = planner("ann")
