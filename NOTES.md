@@ -7,6 +7,11 @@
   call is counted once. The alternates that refused it show it as overflow offered and not carried.
 - **What if two generators feed one run, and their times cross?** A run has one simulated clock, and
   an event from before it is refused. Merge the traces first, or leave the times out of all but one.
+- **Should a load warm up before it's counted?** It doesn't. It starts with every circuit idle, so it
+  blocks too little until several mean holding times have passed. With 20-minute calls, a first hour
+  can show 1% where a steady one shows 5%. Add earlier hours, and ignore their rows.
+
+REVIEWS.md has more questions for the owner, each with what was tried.
 
 ## Rules that must always hold
 1. An overflow call seizes a circuit only when the group's idle circuits exceed its reservation.
@@ -33,11 +38,12 @@
 - Posted events with the same time happen in the order that they're sent. In a load, a release comes
   before an arrival in the same millisecond.
 - A call counts in the hour that it arrives. Hours count from 0, and the CSV has each one up to the
-  run's clock, even if it was quiet or isn't over.
-- A load starts with every circuit idle, so its first hour blocks a little less than a steady one. It
-  ends with the calls that are then in progress still counted as busy.
+  run's clock, even if it was quiet or isn't over. It has none until the run has had an event, or
+  played an hour.
+- A load ends with the calls that are then in progress still counted as busy.
 - The same seed gives the same calls only with the same demands, in the same order.
 - A board moves once for each posted batch or each hour of a load, and may skip to the latest state.
   It ends when its run is deleted. It needs the planner's token in a header.
-- In the CSV, a group's name gets a leading ' if a spreadsheet would run it or read it as a number.
+- In the CSV, a group's name gets a ' if a spreadsheet would run it, or change it as it would 007. A
+  name that looks like a date, such as MAR12, gets none.
 - Deleting an account deletes its networks and runs, and ends its keys.

@@ -69,8 +69,11 @@ curl -s $api/runs/$replay/hours.csv -H "$planner"
 | `GET /runs/:id/board` | A server-sent `changed` event at once, and whenever the run changes. At each, a wall board reads `GET /runs/:id` |
 | `GET /runs/:id/hours.csv` | A row for each hour and group |
 
-To retry a write safely, send it with an `Idempotency-Key` header. An error has a code in `error`, a
-`message`, and the `field` at fault if there is one.
+To retry a write safely, send it with a unique `Idempotency-Key` header. A retry within a day gets the
+first reply, or 409 `already_done` if that wasn't kept. A planner and their generators share 100,000
+of these keys a day, and then get 429, so post a long trace in batches.
+
+An error has a code in `error`, a `message`, and the `field` at fault if there is one.
 
 In the figures, `first_choice_*` and `overflow_*` count the calls that tried a group and those that it
 carried, and `carried` is both kinds. `blocked` counts the group's first-choice calls that no group
@@ -78,7 +81,10 @@ carried, and `blocking` is their share of `first_choice_offered`, or blank if th
 
 A planner may keep 100 networks and 100 runs. A network has up to 200 groups, 100,000 circuits in all
 and 1,000 destinations, each with up to 20 alternates. A run covers up to 744 hours, a batch has up to
-1,000 events, and a load up to a million calls an hour and 50 million in all.
+1,000 events, and a load up to 1,000 demands, a million calls an hour and 50 million in all. A mean
+holding time is a second to a day. A name or a call's id has up to 64 bytes, and a network's name
+can't have a slash. A body may take 1 MiB for a batch, 4 MiB for a network and 8 MiB for a load, so
+send the largest as compact JSON.
 
 ## How sure it is
 
