@@ -90,7 +90,9 @@ send the largest as compact JSON.
 
 ### Proved
 
-The proofs say nothing about a call that panics, and those about stored rows trust the store.
+The proofs say nothing about a request or a job that panics, and those about stored rows trust the
+store. Reading a request, saving the router's counts, and turning them into replies and CSV are only
+tested.
 
 Of the one router that posted calls and seeded loads both use:
 - An overflow call seizes a circuit only when idle circuits exceed the reservation, and a first-choice
@@ -99,14 +101,15 @@ Of the one router that posted calls and seeded loads both use:
 - A call takes the first group on its route that has room, and tries none twice.
 - Each try is counted once, at the group that was tried, as first choice or as overflow. Every arrival
   is counted as carried on one group or as blocked at its first choice, so a run's `arrivals` is its
-  `carried` plus its `blocked`. Turning a group's counts into JSON and CSV is only tested.
+  `carried` plus its `blocked`.
 
 Of routes:
 - A run starts with its network's groups, and a route for each destination: the first choice, and then
   the alternates as declared.
-- A call, posted or seeded, is offered on the run's route for its own destination. A posted call's
-  answer names the group that took it, and releasing it frees one circuit there. Going through a batch
-  in order, and keeping the clock, are only tested.
+- A call, posted or seeded, is offered on the run's route for its own destination.
+- A posted arrival's answer names the group that took it, and releasing the call frees one circuit
+  there. Telling calls apart by their ids, answering each event of a batch in order, and keeping the
+  clock are only tested.
 
 Of seeded loads:
 - A group's busy count is the number of calls in progress on it. An arrival finds the circuits of
@@ -123,9 +126,9 @@ Of every change to the stored data, by any route or job:
   until it's deleted.
 - Once an hour is over, its stored figures never change.
 
-Of privacy: nobody else's networks or runs make any difference to the networks, runs, lists and hourly
-figures that are looked up for a planner, or to a refusal. That proof (src/privacy.stet) trusts each
-handler to pass its real caller, and doesn't cover the replies to writes, keys or timing.
+Of privacy: when a planner reads their networks, runs or hourly figures, nobody else's make any
+difference to what's found, or not found. That proof (src/privacy.stet) trusts each handler to pass
+its real caller. It doesn't cover replies to writes, the list of keys, timing or running out of memory.
 
 ### Checked at run time
 
