@@ -1,17 +1,7 @@
 # Notes
 
 ## Open questions about the spec
-- **Do planners share their work?** The spec doesn't say. Anyone who can reach the server may sign
-  up, and each account sees only its own networks and runs. A team has to share an account.
-- **Which group does a blocked call count against?** Its first-choice group, so that each blocked
-  call is counted once. The alternates that refused it show it as overflow offered and not carried.
-- **What if two generators feed one run, and their times cross?** A run has one simulated clock, and
-  an event from before it is refused. Merge the traces first, or leave the times out of all but one.
-- **Should a load warm up before it's counted?** It doesn't. It starts with every circuit idle, so it
-  blocks too little until several mean holding times have passed. With 20-minute calls, a first hour
-  can show 1% where a steady one shows 5%. Add earlier hours, and ignore their rows.
-
-REVIEWS.md has more questions for the owner, each with what was tried.
+None.
 
 ## Rules that must always hold
 1. An overflow call seizes a circuit only when the group's idle circuits exceed its reservation.
@@ -19,20 +9,30 @@ REVIEWS.md has more questions for the owner, each with what was tried.
 3. A group's busy count never goes below zero and never exceeds its size, and a call holds its
    circuit until it's released.
 4. Alternates are tried in their declared order, and no call tries the same group twice.
-5. Every arrival ends up either carried on exactly one group or counted as blocked.
+5. Every arrival ends up either carried on exactly one group or counted as blocked, except that no
+   warm-up call is ever counted.
 6. Replaying a seed offers the very same calls, whatever the reservations are.
 7. Nobody sees or changes another planner's networks and runs.
 8. An hour's figures never change once it's over, and a run's hours add up to its totals.
 9. A run keeps the groups, reservations and routes that it started with, and its load once it has one.
+10. A load with no warm-up, and any replay of an old run, gives the same figures as in earlier releases.
+11. A board's key never changes anything, and never shows another planner's work.
 
 ## Other rules that a user would notice
+- Accounts share nothing, so a team has to share an account. Anyone who can reach the server may sign
+  up.
+- A blocked call counts against its first-choice group. The alternates that refused it show it as
+  overflow offered and not carried.
 - A route that lists a group twice is refused when it's defined, and so is a reservation that's larger
   than its group. A group may have no circuits, as for an outage.
 - Changing or deleting a network doesn't affect its runs, or their replays.
 - A run takes posted events or one load, never both, even if the events were only releases. A posted
   run stays open until it's deleted, and can't be replayed: post its trace to a new run.
-- Releasing a call that was blocked, is unknown or was already released frees nothing, and isn't an
-  error, since a trace can't know what this run blocked. It does move the clock.
+- A run has one simulated clock, and an event from before it is refused, whoever sends it. So merge
+  two generators' traces first, or leave the times out of all but one.
+- Releasing a call that was blocked, is unknown or was already released frees nothing, and is answered
+  `not_in_progress`, since a trace can't know what this run blocked. It does move the clock.
+- A call's id has 1 to 256 bytes, and other names 1 to 64. Neither can be only white space.
 - An arrival with the id of a call in progress is refused. An id is free again once its call has been
   released or blocked.
 - Posted events with the same time happen in the order that they're sent. In a load, a release comes
@@ -40,10 +40,24 @@ REVIEWS.md has more questions for the owner, each with what was tried.
 - A call counts in the hour that it arrives. Hours count from 0, and the CSV has each one up to the
   run's clock, even if it was quiet or isn't over. It has none until the run has had an event, or
   played an hour.
+- A load with `warm_up_hours` W plays as the same seed does when each demand's first rate is put W
+  more times at the front of its list. Those hours have no CSV rows and add to no count. Hour 0 and
+  `clock_ms` begin where they end, and their calls keep their circuits into the counted hours.
+- During its warm-up a run is `playing`, with `hours_played` 0, and shows no circuit as busy. Its
+  load's `hours` are the counted ones.
+- A warm-up counts toward the limits of 744 hours and 50 million calls. The 400 names `warm_up_hours`
+  if that's negative or takes the load past 744 hours, and `demands` if there are too many calls.
+- A replay has its original's warm-up, and plays it with its own reservations.
 - A load ends with the calls that are then in progress still counted as busy.
 - The same seed gives the same calls only with the same demands, in the same order.
-- A board moves once for each posted batch or each hour of a load, and may skip to the latest state.
-  It ends when its run is deleted. It needs the planner's token in a header.
+- A board moves once for each posted batch or each counted hour of a load, and may skip to the latest
+  state. Its feed says only `changed`, and ends when its run is deleted.
+- A key is for a generator, unless it's made with `"for": "board"`. A generator's key posts its
+  planner's events and loads. A board's key reads their runs and feeds, but not the CSV. Every other
+  signed-in route answers a key with 401. A key is sent only in a header.
+- Revoking a board's key ends its open feeds too.
+- An account has 100,000 idempotency keys a day, and a body's limit is on its bytes as they're sent,
+  so indented or escaped JSON can get 413 where compact JSON fits.
 - In the CSV, a group's name gets a ' if a spreadsheet would run it, or change it as it would 007. A
   name that looks like a date, such as MAR12, gets none.
-- Deleting an account deletes its networks and runs, and ends its keys.
+- Deleting an account deletes its networks and runs, and ends its keys and their open feeds.

@@ -5,7 +5,8 @@ ordered alternates, keeps each group's reserved circuits from overflow traffic, 
 wall boards, and exports hourly blocking figures.
 
 Build it with `stet build`, and run `tmp/main`. It listens on `HOST` and `PORT` (127.0.0.1:8080), and
-keeps its data in the folder `DATA` (data).
+keeps its data in the folder `DATA` (data). It belongs on a trusted network, since anyone who can reach
+it may sign up, and all accounts share its memory.
 
 ## A first study
 

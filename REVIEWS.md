@@ -25,39 +25,19 @@ Each of these slips passed `stet prove`:
 | A call's id is lowercased or cut short | A test that this review added |
 | A reply leaves out the answers after its 900th | Nothing |
 
-### For the owner to decide
-Each was tried, could hurt a user, and was left as it is. The worst come first.
+### What the owner decided
+The review left nine questions, and NOTES.md had two more. All are closed, and NOTES.md has the rules.
 
-1. **Should a load warm up before it's counted?** It starts idle, so its first hours show too little
-   blocking, with no warning. With 200 erlangs on 200 circuits, steady blocking is 5.4%. Over 40
-   seeds, the first hour showed 4.7% with 3-minute calls, 0.9% with 20-minute calls and 0% with
-   1-hour calls. A planner who plays just the busy hour could order too few circuits. Today they
-   have to add earlier hours, and ignore those rows.
-2. **Should anyone be able to sign up?** A stranger can use up the memory that all planners share.
-   Each replay of the largest load is a 2-byte body that stores 13 MB, or 1.3 GB for an account. With
-   a limit of 512 MB, the 25th replay got 507, and a large CSV then got 503. Deleting runs still
-   worked. Invitations or a quota in bytes would close this.
-3. **Are 100,000 idempotency keys a day enough for an account?** That's the server library's
-   default. Generators that posted one event at a time, each with a key, reached it in 34 s. Every
-   keyed write by that planner or any of their generators then got 429 `too_many`, and keys are kept
-   for a day. Batches avoid it. A higher limit would cost memory.
-4. **Should a board's stream carry the figures, and have a key of its own?** SPEC.md says that it
-   streams occupancy, but an event only says `changed`, and the board then reads the run. It needs the
-   planner's own token, which can delete everything, and which ended after 20 later logins. A
-   browser's `EventSource` can't send that token. During a load, a board sees only the ends of hours.
-5. **Should a stray release be refused?** A release with a mistyped id, or one that's sorted before
-   its own arrival in the same millisecond, gets 200 and `not_in_progress`. The call then keeps its
-   circuit for the rest of the run, and the figures don't say so.
-6. **Should each destination keep its calls when another's demand changes?** With the same seed,
-   raising Leeds from 350 to 351 calls an hour changed York's calls too. So comparing two forecasts
-   has more noise than comparing reservations. Changing it would change every seed's calls.
-7. **Should two generators be able to feed one run with their own times?** An event that's 1 ms
-   behind the clock gets 409 `out_of_order`, and its whole batch is refused.
-8. **Are the limits on size right?** A call id of over 64 bytes is refused, and a SIP Call-ID can be
-   longer. The largest load gets 413 if it's indented (9.1 MB), and so does the largest network if
-   its names are Cyrillic written as `\u` escapes (4.2 MB). Compact UTF-8 fits.
-9. **Should every group name with a digit get a ' in the CSV?** `MAR12` gets none, and the CSV
-   library says that a spreadsheet reads it as a date. Marking those would also turn `tg1` into `'tg1`.
-
-NOTES.md's questions about sharing work, and about which group a blocked call counts against, are
-still open. The program does what it says there.
+| The question | What the review saw | The answer |
+|-|-|-|
+| Should a load warm up? | Where steady blocking is 5.4%, a first hour showed 4.7% with 3-minute calls, 0.9% with 20-minute calls and 0% with 1-hour calls | It may, by `warm_up_hours` |
+| Should anyone be able to sign up? | One account's replays can store 1.3 GB, in memory that all share | Yes. The server belongs on a trusted network |
+| Are 100,000 idempotency keys a day enough? | One event for each request reached that in 34 s | Yes |
+| Should a board's feed carry the figures, and have its own key? | It needed the planner's token, which can delete everything | It gets its own key, sent only in a header. The feed says only `changed` |
+| Should a stray release be refused? | After a mistyped id, the call keeps its circuit | No. It's answered `not_in_progress` |
+| Should a destination keep its calls when another's demand changes? | One more call an hour to Leeds changed York's calls | No. A seed gives the same calls only with the same demands |
+| May two generators feed one run with their own times? | An event 1 ms behind the clock gets 409 | No. It's refused, whoever sends it |
+| Are the limits on size right? | A SIP Call-ID can pass 64 bytes, and the largest load gets 413 if it's indented | A call's id may have 256 bytes. The limits on bodies stay |
+| Should every group name with a digit get a ' in the CSV? | A spreadsheet reads `MAR12` as a date | No. The marking stays |
+| Do planners share their work? | | No. Accounts share nothing |
+| Which group does a blocked call count against? | | Its first choice |
