@@ -109,8 +109,8 @@ Of routes:
   the alternates as declared.
 - A call, posted or seeded, is offered on the run's route for its own destination.
 - A posted arrival's answer names the group that took it, and releasing the call frees one circuit
-  there. Telling calls apart by their ids, answering each event of a batch in order, and keeping the
-  clock are only tested.
+  there. Telling calls apart by their ids and keeping the clock are only tested.
+- A batch's reply is made from one answer for each event, in order, and each names its event's call.
 
 Of seeded loads:
 - A group's busy count is the number of calls in progress on it. An arrival finds the circuits of

@@ -23,7 +23,7 @@ Each of these slips passed `stet prove`:
 | A posted load is saved with another seed | Tests |
 | A release's answer names the wrong group | Tests |
 | A call's id is lowercased or cut short | A test that this review added |
-| A reply leaves out the answers after its 900th | Nothing |
+| A reply leaves out the answers after its 900th | Nothing then, but now a test and a claim |
 
 ### What the owner decided
 The review left nine questions, and NOTES.md had two more. All are closed, and NOTES.md has the rules.

@@ -33,6 +33,9 @@ data Answers is Json { results: List<Answer> }
 
 // A batch is one change, so if an event is refused, none of them happens.
 fn post(caller: SignedIn<Text>, request: Request, id: Str, batch: Batch) -> Response {
+  // The reply has one answer for each event, in order.
+  claim before http.json_of<Answers>(_, sent) { answers_each(sent.results, batch.events) }
+
   database.write(request, caller, (state, tx) => {
     results = play(edit state, access.writer_for(tx), id, batch.events)
     http.json_of(200, Answers { results })
@@ -46,6 +49,7 @@ fn play(edit state: State, viewer: Viewer, id: Str, events: [Event]) -> List<Ans
   }
 
   claim never uses Switch.offer except [arrive]
+  claim if succeeds { answers_each(result, events) }
 
   // It writes only this run, and only its hours that aren't over.
   claim if succeeds { only_advances(old state, state, viewer, id) }
@@ -60,6 +64,7 @@ fn play(edit state: State, viewer: Viewer, id: Str, events: [Event]) -> List<Ans
     invariant only_advances(old state, state, viewer, id) and run.load is none
     invariant viewer.read((old state).runs.row(viewer.key(id))) is some(was)
       and run.clock_ms >= was.clock_ms
+    invariant answers_each(answers, events[..i])
 
     key: CallKey = (viewer.planner(), id, event.call())
     at_ms = event.at_ms() else run.clock_ms
@@ -148,6 +153,10 @@ fn Event.at_ms(self) -> EventTime? {
 }
 
 // ## The terms of the claims
+
+spec fn answers_each(answers: [Answer], events: [Event]) -> Bool {
+  answers.size == events.size and every i, event in events { answers[i].call == event.call() }
+}
 
 spec fn only_advances(before: State, after: State, viewer: Viewer, id: Str) -> Bool {
   was = viewer.read(before.runs.row(viewer.key(id))) else return false

@@ -1,6 +1,8 @@
 import tasks
 import server/scenarios { Reply, TestClient, power_loss, start }
-import ./scenes { arrival_of, busy, new_run, planner, post_events, release_of, with_server }
+import ./scenes {
+  arrival_of, busy, new_run, planner, new_run_on_one, post_events, release_of, with_server,
+}
 
 with scenarios
 
@@ -61,6 +63,17 @@ test "a call is known by its exact id" {
     expect outcomes(reply)
       == ["carried direct", "not_in_progress -", "carried tandem", "released direct"]
     expect reply.text_at("results.2.call") == other and busy(ann, run) == [0, 1]
+  })
+}
+
+test "the largest batch gets one answer for each event, in order" {
+  with_server(() => {
+    ann = planner("ann")
+    calls = List.filled_by(1_000, i => "c{i + 1}")
+    reply = post_events(ann, new_run_on_one(ann), calls.map(call => arrival_of(call, "d")))
+    expect json.decode<Answers>(reply.body).results.map(answer => answer.call) == calls
+    expect outcomes(reply)
+      == List<Text>.filled_by(1_000, i => if i < 200 { "carried g" } else { "blocked -" })
   })
 }
 

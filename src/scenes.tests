@@ -28,6 +28,14 @@ pub fn planner(name: Str) -> TestClient {
   client
 }
 
+// Starts a run on a network whose one destination, "d", has a group "g" of 200 circuits.
+pub fn new_run_on_one(client: TestClient) -> Text {
+  one = `{"groups":[{"name":"g","circuits":200,"reserved":0}],`
+    + `"destinations":[{"name":"d","first_choice":"g"}]}`
+  expect client.put("/networks/one", one).status() == 204
+  new_run(client, "one")
+}
+
 // Starts a run, and returns its path.
 pub fn new_run(client: TestClient, network: Str = "north") -> Text {
   created = client.post("/runs", json.object().put("network", network).finish())
