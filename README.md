@@ -83,9 +83,9 @@ carried, and `blocking` is their share of `first_choice_offered`, or blank if th
 A planner may keep 100 networks and 100 runs. A network has up to 200 groups, 100,000 circuits in all
 and 1,000 destinations, each with up to 20 alternates. A run covers up to 744 hours, a batch has up to
 1,000 events, and a load up to 1,000 demands, a million calls an hour and 50 million in all. A mean
-holding time is a second to a day. A name or a call's id has up to 64 bytes, and a network's name
-can't have a slash. A body may take 1 MiB for a batch, 4 MiB for a network and 8 MiB for a load, so
-send the largest as compact JSON.
+holding time is a second to a day. A call's id has up to 256 bytes and any other name up to 64, and a
+network's name can't have a slash. A body may take 1 MiB for a batch, 4 MiB for a network and 8 MiB
+for a load, so send the largest as compact JSON.
 
 ## How sure it is
 

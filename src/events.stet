@@ -16,9 +16,12 @@ pub fn add_routes(edit router: http.Router<Text>) {
   })
 }
 
+// This is longer than a Name, since recorded traces use SIP Call-IDs.
+type CallId = Text where not it.is_blank() and it.size <= 256, "must have 1 to 256 bytes"
+
 // An event that has no time happens at the run's clock.
-data Arrival { call: Name, destination: Name, at_ms: EventTime? }
-data Release { call: Name, at_ms: EventTime? }
+data Arrival { call: CallId, destination: Name, at_ms: EventTime? }
+data Release { call: CallId, at_ms: EventTime? }
 type Event = arrival(Arrival) | release(Release)
 Event is Json { tag = :member("type") }
 

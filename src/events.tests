@@ -1,7 +1,7 @@
 import tasks
 import server/scenarios { Reply, TestClient, power_loss, start }
 import ./scenes {
-  arrival_of, busy, new_run, planner, new_run_on_one, post_events, release_of, with_server,
+  arrival_of, busy, new_run, planner, new_run_on_one, north, post_events, release_of, with_server,
 }
 
 with scenarios
@@ -63,6 +63,42 @@ test "a call is known by its exact id" {
     expect outcomes(reply)
       == ["carried direct", "not_in_progress -", "carried tandem", "released direct"]
     expect reply.text_at("results.2.call") == other and busy(ann, run) == [0, 1]
+  })
+}
+
+test "a call's id may have 256 bytes, and its last one counts" {
+  with_server(() => {
+    ann = planner("ann")
+    run = new_run_on_one(ann)
+    (first, second) = ("x".repeat(255) + "1", "x".repeat(255) + "2")
+    expect outcomes(post_events(ann, run, [arrival_of(first, "d"), arrival_of(second, "d")]))
+      == ["carried g", "carried g"]
+
+    power_loss()
+    start([])
+    for outcome in ["released g", "not_in_progress -"] {
+      expect outcomes(post_events(ann, run, [release_of(first)])) == [outcome]
+      expect ann.get(run).int_at("groups.0.busy") == 1
+    }
+  })
+}
+
+test "a longer id or a blank one is refused, and other names keep their limit" {
+  with_server(() => {
+    ann = planner("ann")
+    run = new_run_on_one(ann)
+    for call in ["x".repeat(257), "\u{e9}".repeat(129), "", " "] {
+      for event in [arrival_of(call, "d"), release_of(call)] {
+        refused = post_events(ann, run, [event])
+        expect refused.status() == 400 and refused.text_at("field") == "events[0].call"
+      }
+    }
+
+    long = "x".repeat(65)
+    expect post_events(ann, run, [arrival_of("a", long)]).text_at("field")
+      == "events[0].destination"
+    refused = ann.put("/networks/north", north.replace("direct", long))
+    expect refused.status() == 400 and refused.text_at("field") == "groups[0].name"
   })
 }
 

@@ -38,8 +38,8 @@ def timed(label, work):
     return result
 
 
-def name(kind, number):
-    return f"{kind}{number}".ljust(64, "x")
+def name(kind, number, size=64):
+    return f"{kind}{number}".ljust(size, "x")
 
 
 def define_network():
@@ -61,7 +61,7 @@ def new_run():
 
 def post_arrivals(run, first, at_ms):
     events = [
-        {"type": "arrival", "call": name("c", first + d), "destination": name("d", d),
+        {"type": "arrival", "call": name("c", first + d, 256), "destination": name("d", d),
          "at_ms": at_ms(d)}
         for d in range(DESTINATIONS)
     ]
