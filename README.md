@@ -56,6 +56,10 @@ sleep 1
 curl -s $api/runs/$replay/hours.csv -H "$planner"
 ```
 
+A load starts with every circuit idle, so at first it blocks too little. Give it `warm_up_hours`, and
+**warm up for at least five mean holding times**: 2 hours for 20-minute calls. Those hours are played
+first, at each demand's first rate. They aren't counted, but their calls keep their circuits.
+
 ## Routes
 
 | Route | What it does |
@@ -65,7 +69,7 @@ curl -s $api/runs/$replay/hours.csv -H "$planner"
 | `PUT`, `GET`, `DELETE /networks/:name`, `GET /networks` | Define networks |
 | `POST`, `GET /runs`, `GET`, `DELETE /runs/:id` | Start a run on a copy of a network, and see its occupancy and totals |
 | `POST /runs/:id/events` * | Route a batch of arrivals and releases, all or none. `at_ms` is simulated time since the run began, and defaults to the run's clock |
-| `POST /runs/:id/load` * | Play Poisson arrivals with exponential holding times, in the background. The run's `status` goes from `open` to `playing` to `finished` |
+| `POST /runs/:id/load` * | Play Poisson arrivals with exponential holding times, in the background, after any `warm_up_hours`. The run's `status` goes from `open` to `playing` to `finished` |
 | `POST /runs/:id/replays` | Play a seeded run again as a new one, with the reservations that you name changed |
 | `GET /runs/:id/board` | A server-sent `changed` event at once, and whenever the run changes. At each, a wall board reads `GET /runs/:id` |
 | `GET /runs/:id/hours.csv` | A row for each hour and group |
@@ -82,10 +86,10 @@ carried, and `blocking` is their share of `first_choice_offered`, or blank if th
 
 A planner may keep 100 networks and 100 runs. A network has up to 200 groups, 100,000 circuits in all
 and 1,000 destinations, each with up to 20 alternates. A run covers up to 744 hours, a batch has up to
-1,000 events, and a load up to 1,000 demands, a million calls an hour and 50 million in all. A mean
-holding time is a second to a day. A call's id has up to 256 bytes and any other name up to 64, and a
-network's name can't have a slash. A body may take 1 MiB for a batch, 4 MiB for a network and 8 MiB
-for a load, so send the largest as compact JSON.
+1,000 events, and a load up to 1,000 demands, a million calls an hour and 50 million in all. A warm-up
+counts toward those hours and calls. A mean holding time is a second to a day. A call's id has up to
+256 bytes and any other name up to 64, and a network's name can't have a slash. A body may take 1 MiB
+for a batch, 4 MiB for a network and 8 MiB for a load, so send the largest as compact JSON.
 
 ## How sure it is
 
@@ -118,8 +122,11 @@ Of seeded loads:
   That the end of an hour frees none early is only tested.
 - Each hour offers just the calls that are drawn from the load for that hour, whatever the groups and
   their reservations are. How they're drawn is only tested.
-- A replay has its original's load and routes, and groups that differ only in the reservations that
-  were named. So it's offered the same calls.
+- The end of a warm-up sets every count to zero, and keeps every call in progress. The arrivals that
+  are then counted are as many as were drawn for the counted hours so far. That the warm-up is played
+  in full, at the first rates, is only tested.
+- A replay has its original's load, warm-up and routes, and groups that differ only in the
+  reservations that were named. So it's offered the same calls.
 
 Of every change to the stored data, by any route or job:
 - No change for one planner touches another's networks or runs.
@@ -144,10 +151,10 @@ A change is refused unless:
 
 - That valid networks, batches, loads and replays are accepted. On generated networks, their answers,
   the board's figures and the CSV are compared with a plain model (src/model.tests). That includes
-  which hour a call counts in.
+  which hour a call counts in, and that a warm-up plays as repeated first hours do.
 - Seeded traffic: its rates, order and holding times, its blocking against Erlang B and the theory of
   trunk reservation, and that a seed gives the same calls as in earlier releases.
-- That a load is played to its end, with the same figures after a crash.
+- That a load is played to its end, with the same figures after a crash, even in its warm-up.
 - That any posted event keeps a run from taking a load, and that a seeded run takes no events.
 - That a board is told of changes.
 - That answers survive crashes and disk faults, and that a retry with its key isn't counted twice.

@@ -20,11 +20,16 @@ pub data Demand is Json {
 }
 
 type Demands = List<Demand> where 1 <= it.size <= 1_000, "must have 1 to 1000 entries"
-pub data Load is Json { seed: Int, demands: Demands }
+type WarmUpHours = Int where 0 <= it < max_hours
 
-// `demand` is a position in the load's list. Times are in milliseconds since the run began.
+// A warm-up is played first, at each demand's first rate, and isn't counted.
+pub data Load is Json { seed: Int, demands: Demands, warm_up_hours: WarmUpHours = 0 }
+
+// `demand` is a position in the load's list. Times are in milliseconds since the load began, with
+// its warm-up.
 pub data Arrival { demand: Size, at_ms: Int, ends_ms: Int }
 
+// The hours that are counted, after the warm-up.
 pub fn Load.hours(self) -> Size { @demands[0].calls_per_hour.size }
 
 // Fails with a 400 that names the field at fault, unless this load can be generated.
@@ -35,7 +40,11 @@ pub fn Load.check(self) {
     }
   }
 
-  var calls = 0
+  if @warm_up_hours + @hours() > max_hours {
+    fail invalid("warm_up_hours", "can't take the load past {max_hours} hours")
+  }
+
+  var calls = @warm_up_hours * @demands.sum(demand => Int(demand.calls_per_hour[0]))
   for hour in 0..@hours() {
     in_hour = @demands.sum(demand => Int(demand.calls_per_hour[hour]))
     if in_hour > max_calls_per_hour {
@@ -50,13 +59,15 @@ pub fn Load.check(self) {
   }
 }
 
-// Returns an hour's calls in order of time: Poisson arrivals, with exponential holding times.
+// Returns an hour's calls in order of time: Poisson arrivals, with exponential holding times. The
+// warm-up's first hour is 0 here, so the first that's counted is `warm_up_hours`.
 //
 // Planners keep seeds to replay them, so don't change what's drawn here, or in what order.
 pub fn Load.arrivals_in(self, hour: Size) -> List<Arrival> {
+  listed_hour = if hour < @warm_up_hours { 0 } else { hour - @warm_up_hours }
   var rate = 0, running_rates = List<Int>(), arrivals = List<Arrival>()
   for demand in @demands {
-    rate += demand.calls_per_hour[hour]
+    rate += demand.calls_per_hour[listed_hour]
     running_rates.push(rate)
   }
 

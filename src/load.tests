@@ -55,8 +55,8 @@ test "a seed's calls stay the same from one release to the next" {
   }
 }
 
-fn is_accepted(demands: List<Demand>) -> Bool {
-  Load { seed: 0, demands }.check() catch _ { return false }
+fn is_accepted(demands: List<Demand>, warm_up_hours: WarmUpHours = 0) -> Bool {
+  Load { seed: 0, demands, warm_up_hours }.check() catch _ { return false }
   true
 }
 
@@ -69,4 +69,10 @@ test "a load's demands cover the same hours, and stay within the limits" {
   busy: List<CallRate> = List.filled(50, CallRate(1_000_000))
   expect is_accepted([demand(busy + [0])])
   expect not is_accepted([demand(busy + [1])])
+}
+
+test "a warm-up counts toward the limit on calls, at every demand's first rate" {
+  expect is_accepted([demand([600_000, 0]), demand([400_000, 0])], 49)
+  expect not is_accepted([demand([600_000, 0]), demand([400_000, 1])], 49)
+  expect is_accepted([demand([0, 1_000_000])], 742)
 }

@@ -194,17 +194,34 @@ test "posted events agree with the model" (plan: Plan, batches: Batches) {
 data Stream { destination: Place, rates: [Few; 3] }
 type Streams = List<Stream> where 1 <= it.size <= 4
 
-fn load_of(seed: Int, streams: [Stream]) -> Load {
+fn load_of(seed: Int, streams: [Stream], warm_up_hours: Few) -> Load {
   demands = streams.map(stream => Demand {
     destination: stream.destination.name,
     calls_per_hour: stream.rates.map(rate => rate * rate * 5),
     mean_hold_seconds: 1_200,
   })
 
-  Load { seed, demands }
+  Load { seed, demands, warm_up_hours }
 }
 
-fn model_after(network: Network, load: Load) -> Model {
+// Returns a load with no warm-up, whose demands have their first rate once more for each hour of
+// it.
+fn spelled_out(load: Load) -> Load {
+  var demands = copy load.demands
+  for _ in 0..load.warm_up_hours {
+    for edit demand in demands { demand.calls_per_hour.insert(0, demand.calls_per_hour[0]) }
+  }
+
+  Load { seed: load.seed, demands }
+}
+
+fn Model.forget_first_hours(edit self, hours: Int) {
+  @tries = @tries.filter(it => it.hour >= hours).map(it => Try { ..it, hour: it.hour - hours })
+  @clock_ms -= hours * 3_600_000
+}
+
+fn model_after(network: Network, posted: Load) -> Model {
+  load = spelled_out(posted)
   var model = Model { network }, ends_ms = Map<Text, Int>()
   for hour in 0..load.hours() {
     for i, arrival in load.arrivals_in(hour) {
@@ -217,6 +234,7 @@ fn model_after(network: Network, load: Load) -> Model {
 
   model.clock_ms = load.hours() * 3_600_000 - 1
   model.carriers.retain((call, _) => ends_ms[call] >= load.hours() * 3_600_000)
+  model.forget_first_hours(posted.warm_up_hours)
   model
 }
 
@@ -226,11 +244,12 @@ test "a load and its replay agree with the model" (
   plan: Plan,
   seed: Int,
   streams: Streams,
+  warm_up_hours: Few,
   reservations: [Few?; 3],
 ) {
   with_server(() => {
     ann = sign_up("ann")
-    (run, load) = (run_on(ann, plan.network()), load_of(seed, streams))
+    (run, load) = (run_on(ann, plan.network()), load_of(seed, streams, warm_up_hours))
     expect ann.post("{run}/load", json.encode(load)).status() == 202
 
     var changed = plan.network(), reserved = json.object()
@@ -247,6 +266,7 @@ test "a load and its replay agree with the model" (
     for (path, network) in [(run, plan.network()), (replay, changed)] {
       await_finish(ann, path)
       expect ann.get(path).int_at("run.load.seed") == seed
+      expect ann.get(path).int_at("run.load.warm_up_hours") == warm_up_hours
       expect_same(model_after(network, load), ann, path)
     }
   })

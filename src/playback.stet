@@ -56,7 +56,7 @@ fn post_load(caller: SignedIn<Text>, request: Request, id: Str, load: Load) -> R
     viewer = access.writer_for(tx)
     var run = viewer.open(state.runs.get(viewer.key(id)))
     _ = routes_of(load, viewer.open(state.routes.get(viewer.key(id))))
-    run.begin_load(load.seed, load.hours())
+    run.begin_load(load.seed, load.hours(), load.warm_up_hours)
     state.runs.put(viewer.key(id), Private(tx.user_id, run))
     queue(edit state, edit tx, id, load)
     Accepted(run.summary(id)).respond()
@@ -107,8 +107,8 @@ fn inputs_of(state: State, viewer: Viewer, id: Str) -> Inputs? {
   Inputs { run, load, routes: routes_of(load, viewer.open(state.routes.get(key))) }
 }
 
-// The calls in progress aren't saved. After a restart, playing the saved hours again from the seed
-// brings them back.
+// The calls in progress aren't saved. After a restart, playing the warm-up and the saved hours
+// again from the seed brings them back.
 fn play(operator: Operator, playback: Playback) {
   // Every hour is played with those inputs, on the run's own groups.
   claim before Simulation.after_hour(simulation, load, routes, _) {
@@ -118,7 +118,8 @@ fn play(operator: Operator, playback: Playback) {
       and simulation.switch.groups() == inputs.run.switch.groups()
   }
 
-  // What's saved for an hour has had each of the load's calls up to then, once.
+  // What's saved for an hour counts each of the load's calls up to then once, and none of its
+  // warm-up's.
   claim before save_hour(_, _, hour, switch) {
     last inputs_of(_, _, playback.run) returned some(inputs)
       and switch.arrivals == calls_before(inputs.load, hour + 1)
@@ -127,17 +128,30 @@ fn play(operator: Operator, playback: Playback) {
   viewer = access.viewer_for_job(operator, playback.planner)
   Inputs { run, load, routes } = inputs_of(database.state(), viewer, playback.run) else return
   var simulation = Simulation(run.switch.groups())
+  for hour in 0..load.warm_up_hours {
+    invariant simulation.switch.groups() == run.switch.groups()
+
+    simulation =
+      cores.compute(() => simulation.after_hour(load, routes, hour)) else fail interrupted()
+
+    // A warm-up saves nothing, so it wouldn't otherwise notice that its run has been deleted.
+    if not database.state().runs.has(viewer.key(playback.run)) { return }
+  }
+
+  simulation.end_warm_up()
   for hour in 0..load.hours() {
     invariant simulation.switch.groups() == run.switch.groups()
     invariant simulation.switch.arrivals == calls_before(load, hour)
 
-    simulation = cores.compute(() => simulation.after_hour(load, routes, hour))
-      else fail error.unavailable("the playback was interrupted")
+    simulation = cores.compute(() => simulation.after_hour(load, routes, load.warm_up_hours + hour))
+      else fail interrupted()
     if not run.has_played(hour) and not save_hour(operator, playback, hour, simulation.switch) {
       return
     }
   }
 }
+
+fn interrupted() -> error.Error { error.unavailable("the playback was interrupted") }
 
 // Returns false if the run has been deleted.
 fn save_hour(operator: Operator, playback: Playback, hour: Size, switch: Switch) -> Bool {
@@ -163,7 +177,8 @@ spec fn serves_each_demand(found: [Route], load: Load, routes: Map<Text, Route>)
     and every i, demand in load.demands { routes.get(demand.destination) == found[i] }
 }
 
+// The calls that arrive after the warm-up, and before this counted hour.
 spec fn calls_before(load: Load, hour: Int) -> Int {
   if hour <= 0 or hour > load.hours() { return 0 }
-  calls_before(load, hour - 1) + load.arrivals_in(hour - 1).size
+  calls_before(load, hour - 1) + load.arrivals_in(load.warm_up_hours + hour - 1).size
 }

@@ -1,8 +1,8 @@
 import tasks
 import server/scenarios { TestClient, kill, set_disk_fault, start, wait }
 import ./scenes {
-  arrival_of, await_finish, hours_of, new_generator, new_run, planner, post_events, release_of,
-  rush_hour, with_server,
+  arrival_of, await_finish, hours_of, new_generator, new_run, new_run_on_one, north, planner,
+  post_events, release_of, rush_hour, with_server,
 }
 
 with scenarios
@@ -140,5 +140,127 @@ test "whatever fails, a load is played once, and to its end" {
     }
 
     expect final_hours(ann, run) == undisturbed
+  })
+}
+
+// ## Warming up
+
+// A load of 20-minute calls for the network "one". `warm_up` is JSON, or none to leave it out.
+fn load_on_one(rates: List<Int>, warm_up: Str?) -> Text {
+  field = if warm_up is some(value) { `"warm_up_hours":` + value + "," } else { "" }
+  `{"seed":7,`
+    + field
+    + `"demands":[{"destination":"d","mean_hold_seconds":1200,`
+    + `"calls_per_hour":`
+    + "{rates}}]}"
+}
+
+fn loaded_on_one(client: TestClient, rates: List<Int>, warm_up: Str?) -> Text {
+  run = new_run_on_one(client)
+  expect client.post("{run}/load", load_on_one(rates, warm_up)).status() == 202
+  run
+}
+
+fn shown_at(client: TestClient, run: Str, fields: [Str]) -> List<Int> {
+  shown = client.get(run)
+  fields.map(field => shown.int_at(field))
+}
+
+test "with no warm-up, a load starts idle as it always has" {
+  with_server(() => {
+    ann = planner("ann")
+    run = loaded_on_one(ann, [600], each(none, some("0")))
+    expect final_hours(ann, run)[1..] == ["0,g,200,0,593,593,0,0,593,0,0.000000"]
+    expect ann.get(run).int_at("run.load.warm_up_hours") == 0
+  })
+}
+
+test "a warm-up fills the circuits, and none of its calls is counted" {
+  with_server(() => {
+    ann = planner("ann")
+    run = loaded_on_one(ann, [600], "2")
+    expect final_hours(ann, run)[1..] == ["0,g,200,0,586,570,0,0,570,16,0.027304"]
+    expect shown_at(ann, run, ["run.arrivals", "run.carried", "run.blocked"]) == [586, 570, 16]
+    expect shown_at(ann, run, ["run.clock_ms", "groups.0.busy"]) == [3_599_999, 196]
+    expect ann.get(run).json_at("run.load")
+      == `{"seed":7,"hours":1,"hours_played":1,"warm_up_hours":2}`
+  })
+}
+
+test "a replay plays its original's warm-up, with its own reservations" {
+  with_server(() => {
+    ann = planner("ann")
+    larger = north
+      .replace(`"circuits":1,`, `"circuits":20,`)
+      .replace(`"circuits":3,"reserved":2`, `"circuits":30,"reserved":3`)
+    expect ann.put("/networks/north", larger).status() == 204
+    run = new_run(ann)
+    load = `{"seed":7,"warm_up_hours":1,"demands":[`
+      + `{"destination":"york","calls_per_hour":[400,700],"mean_hold_seconds":180},`
+      + `{"destination":"leeds","calls_per_hour":[350,400],"mean_hold_seconds":180}]}`
+    expect ann.post("{run}/load", load).status() == 202
+    expect final_hours(ann, run)[1..] == [
+      "0,direct,20,0,389,350,0,0,350,5,0.012853",
+      "0,tandem,30,3,362,353,39,34,387,9,0.024862",
+      "1,direct,20,0,657,392,0,0,392,144,0.219178",
+      "1,tandem,30,3,393,362,265,121,483,31,0.078880",
+    ]
+
+    expect shown_at(ann, run, ["run.arrivals", "run.carried", "run.blocked"]) == [1801, 1612, 189]
+
+    replay = "/runs/{ann.post("{run}/replays", `{"reserved":{"tandem":0}}`).text_at("run.id")}"
+    expect final_hours(ann, replay)[1..].filter_map(row => row.split(',').get(9)?.to_int())
+      == [1, 10, 56, 77]
+    expect shown_at(ann, replay, ["run.load.warm_up_hours", "run.arrivals", "run.blocked"])
+      == [1, 1801, 144]
+  })
+}
+
+test "a warm-up is a whole number of hours, and counts toward a load's limits" {
+  with_server(() => {
+    ann = planner("ann")
+    run = new_run_on_one(ann)
+    for (load, field) in [
+      (load_on_one([10], "-1"), "warm_up_hours"),
+      (load_on_one([10], "1.5"), "warm_up_hours"),
+      (load_on_one([10], "744"), "warm_up_hours"),
+      (load_on_one([10], "{Int.max_value()}"), "warm_up_hours"),
+      (load_on_one(List.filled(744, 10), "1"), "warm_up_hours"),
+      (load_on_one([1_000_000], "50"), "demands"),
+    ] {
+      refused = ann.post("{run}/load", load)
+      expect refused.status() == 400 and refused.text_at("field") == field
+      expect ann.get(run).text_at("run.status") == "open"
+    }
+
+    for (hours, warm_up) in [(743, "1"), (1, "743")] {
+      rows = final_hours(ann, loaded_on_one(ann, List.filled(hours, 10), warm_up))
+      expect rows[1..].filter_map(row => row.cut(',').0.to_int()) == List.filled_by(hours, i => i)
+    }
+  })
+}
+
+// Simulated computing takes no time, so test/largest.py is what kills a server in the middle of
+// one.
+test "a load that's killed before it has counted an hour, and again later, ends the same" {
+  with_server(() => {
+    ann = planner("ann")
+    undisturbed = loaded_on_one(ann, [600, 700, 0], "2")
+    await_finish(ann, undisturbed)
+
+    set_disk_fault(:slow(1s))
+    run = loaded_on_one(ann, [600, 700, 0], "2")
+    expect ann.get(run).text_at("run.status") == "playing" and hours_of(ann, run).size == 1
+    expect shown_at(ann, run, ["run.load.hours_played", "run.arrivals", "run.clock_ms"])
+      == [0, 0, 0]
+    kill()
+    start([])
+
+    expect scenarios.becomes_true(1m, () => ann.get(run).int_at("run.load.hours_played") == 1)
+    kill()
+    set_disk_fault(:ok)
+    start([])
+    expect final_hours(ann, run) == hours_of(ann, undisturbed)
+    expect ann.get(run).json_at("groups") == ann.get(undisturbed).json_at("groups")
   })
 }

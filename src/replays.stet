@@ -58,7 +58,7 @@ fn start_replay(
 
   switch = Switch(with_reservations(original.switch.groups(), changes.reserved))
   var run = Run { network: original.network, created_at: tx.now, switch, replay_of: id }
-  run.begin_load(load.seed, load.hours())
+  run.begin_load(load.seed, load.hours(), load.warm_up_hours)
 
   new_id = tx.new_id()
   routes = viewer.open(state.routes.get(viewer.key(id)))

@@ -20,7 +20,13 @@ pub data Run {
   replay_of: Text? = none,  // the id of a run that may since have been deleted
 }
 
-pub data Progress is Json { seed: Int, hours: Size, hours_played: Size = 0 }
+// `hours` and `hours_played` leave out the warm-up, as the run's clock and counts do.
+pub data Progress is Json {
+  seed: Int,
+  hours: Size,
+  hours_played: Size = 0,
+  warm_up_hours: Size = 0,
+}
 
 pub type Status = open | playing | finished
 
@@ -45,13 +51,15 @@ pub fn Run.move_clock(edit self, to_ms: EventTime) {
   @clock_ms = to_ms
 }
 
-pub fn Run.begin_load(edit self, seed: Int, hours: Size) {
+pub fn Run.begin_load(edit self, seed: Int, hours: Size, warm_up_hours: Size) {
   // A load starts at time 0, on a run that has had no calls and no other load.
   claim succeeds == (old @load is none and old @switch.arrivals == 0 and old @clock_ms == 0)
-  claim if succeeds { @load == Progress { seed, hours, hours_played: 0 } }
+  claim if succeeds {
+    @load == Progress { seed, hours, hours_played: 0, warm_up_hours }
+  }
 
   if @load is not none or @switch.arrivals > 0 or @clock_ms > 0 { fail has_traffic() }
-  @load = Progress { seed, hours }
+  @load = Progress { seed, hours, warm_up_hours }
 }
 
 pub fn has_traffic() -> error.Error {

@@ -2,7 +2,7 @@
 import ./load { Arrival, Load }
 import ./network { Group, Route }
 import ./run { hour_ms }
-import ./switch { Switch }
+import ./switch { Counts, Switch }
 
 // A call in progress, and the position of the group that carries it.
 data Held { ends_ms: Int, group: Size }
@@ -10,7 +10,7 @@ data Held { ends_ms: Int, group: Size }
 pub type Simulation {
   pub readonly switch: Switch,
   held: Heap<Held> = Heap(),
-  pub readonly offered: ProofOnly<List<Arrival>> = proof_only([]),  // every call so far, in order
+  pub readonly offered: ProofOnly<List<Arrival>> = proof_only([]),  // every counted call, in order
 }
   claim @switch.arrivals == @offered.size
 
@@ -59,6 +59,16 @@ pub fn Simulation.after_hour(take self, load: Load, routes: [Route], hour: Size)
 
   @release_through((hour + 1) * hour_ms - 1)
   self
+}
+
+// The calls so far are no longer counted, but those in progress hold their circuits until they end.
+pub fn Simulation.end_warm_up(edit self) {
+  claim @offered.size == 0 and @switch.groups() == (old @switch).groups()
+  claim every trunk in @switch.trunks { trunk.counts == Counts {} }
+  claim identical(@held, old @held)
+
+  @switch.clear_counts()
+  @offered = proof_only([])
 }
 
 fn Simulation.offer(edit self, arrival: Arrival, routes: [Route]) {

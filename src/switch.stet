@@ -156,6 +156,19 @@ pub fn Switch.release(edit self, position: Size) {
   @trunks[position].busy -= 1
 }
 
+// Starts every count again from zero. The calls in progress keep their circuits.
+pub fn Switch.clear_counts(edit self) {
+  claim @arrivals == 0 and @trunks.size == (old @trunks).size
+  claim every i, trunk in @trunks {
+    trunk.group == (old @trunks)[i].group
+      and trunk.busy == (old @trunks)[i].busy
+      and trunk.counts == Counts {}
+  }
+
+  @trunks = @trunks.map(trunk => Trunk { ..trunk, counts: Counts {} })
+  @arrivals = 0
+}
+
 fn Trunk.offer_first_choice(edit self) -> Bool {
   @counts.first_choice_offered += 1
   if @busy == @group.circuits { return false }

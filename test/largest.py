@@ -103,6 +103,23 @@ def post_largest_load():
     return run
 
 
+def restart(server):
+    server.kill()
+    server.wait()
+    return timed("restart", start)
+
+
+def post_largest_warm_up():
+    """50 million calls, of which half are in the warm-up."""
+    demands = [
+        {"destination": name("d", d), "calls_per_hour": [1000] * 25, "mean_hold_seconds": 300}
+        for d in range(DESTINATIONS)
+    ]
+    run = new_run()
+    call("POST", run + "/load", {"seed": 1, "warm_up_hours": 25, "demands": demands})
+    return run
+
+
 def watch(run, hours):
     """Follows the run's board until it has played this many hours."""
     with send("GET", run + "/board") as board:
@@ -129,13 +146,26 @@ try:
     assert call("GET", seeded)["run"]["status"] == "playing"
 
     watch(seeded, 20)
-    server.kill()
-    server.wait()
-    server = timed("restart", start)
+    server = restart(server)
     finished = timed("play both loads", lambda: [watch(run, HOURS) for run in (seeded, replay)])
     assert finished[0]["groups"] == finished[1]["groups"]
     assert finished[0]["run"]["arrivals"] > 49_000_000 and finished[0]["run"]["blocked"] > 0
     check_hours(seeded, HOURS)
+
+    # One kill comes during the warm-up, and one during the counted hours. The replay has neither.
+    warmed = post_largest_warm_up()
+    time.sleep(0.3)
+    shown = call("GET", warmed)["run"]
+    assert (shown["status"], shown["load"]["hours_played"], shown["arrivals"]) == ("playing", 0, 0)
+    server = restart(server)
+    assert timed("warm up", lambda: watch(warmed, 1))["run"]["status"] == "playing"
+    server = restart(server)
+    replay = "/runs/" + call("POST", warmed + "/replays", {})["run"]["id"]
+    finished = timed("play both loads", lambda: [watch(run, 25) for run in (warmed, replay)])
+    assert finished[0]["groups"] == finished[1]["groups"]
+    assert 24_900_000 < finished[0]["run"]["arrivals"] < 25_100_000
+    assert send("GET", warmed + "/hours.csv").read() == send("GET", replay + "/hours.csv").read()
+    check_hours(warmed, 25)
 finally:
     server.kill()
     server.wait()
