@@ -1,9 +1,13 @@
 // Who may do what. A planner may do anything with their own rows, and can't tell that anyone else's
 // exist. Handlers look inside rows only through a Viewer, and don't test the caller themselves.
 import error
+import server/auth
 import server/http
 import server/private_rows { Private, Reader }
 import server/saved_state { Operator, Tx }
+
+// The `caller_kinds` of a route that takes a generator's key as well as a planner's session.
+pub const planner_or_generator: [auth.Kind] = ["_", "key"]
 
 // The planner whose rows a read or a change works with.
 pub check Viewer { reader: Reader }

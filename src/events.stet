@@ -3,15 +3,14 @@ import error
 import json { Json }
 import server/http { Request, Response, SignedIn }
 import server/verbs { Verbs }
-import ./access { Viewer }
-import ./generator_keys { session_or_key }
+import ./access { Viewer, planner_or_generator }
 import ./network { Name, Route }
 import ./run { EventTime, Run, hour_ms }
 import ./state { Call, CallKey, State, database }
 import ./switch { Switch }
 
 pub fn add_routes(edit router: http.Router<Text>) {
-  router.with(http.Options { max_body: 1 << 20, caller_kinds: session_or_key }, group => {
+  router.with(http.Options { max_body: 1 << 20, caller_kinds: planner_or_generator }, group => {
     group.write("POST /runs/:id/events", post)
   })
 }

@@ -15,7 +15,7 @@ import ./accounts
 import ./board
 import ./events
 import ./figures
-import ./generator_keys
+import ./key_routes
 import ./network_routes
 import ./playback
 import ./privacy
@@ -33,7 +33,7 @@ claim never uses private_rows.read_as except [
 
 fn add_routes(edit router: http.Router<Text>) {
   accounts.add_routes(edit router)
-  generator_keys.add_routes(edit router)
+  key_routes.add_routes(edit router)
   network_routes.add_routes(edit router)
   run_routes.add_routes(edit router)
   events.add_routes(edit router)

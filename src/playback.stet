@@ -10,8 +10,7 @@ import server/private_rows { Private }
 import server/rules
 import server/saved_state { Operator, Tx }
 import server/verbs { Verbs }
-import ./access { Viewer }
-import ./generator_keys { session_or_key }
+import ./access { Viewer, planner_or_generator }
 import ./load { Load }
 import ./network { Route, invalid }
 import ./run { Run, has_traffic }
@@ -20,10 +19,13 @@ import ./state { State, database }
 import ./switch { Switch }
 
 pub fn add_routes(edit router: http.Router<Text>) {
-  router.with(http.Options { max_body: 8 << 20, cpu: 1s, caller_kinds: session_or_key }, group => {
-    // allow(mass-assignment): a Load is just what its generator sent.
-    group.write("POST /runs/:id/load", post_load)
-  })
+  router.with(
+    http.Options { max_body: 8 << 20, cpu: 1s, caller_kinds: planner_or_generator },
+    group => {
+      // allow(mass-assignment): a Load is just what its generator sent.
+      group.write("POST /runs/:id/load", post_load)
+    },
+  )
 
   database.background(edit router, operator => {
     Playbacks {}.run_calls(database, :exact, job => play(operator, job.value), job_options)

@@ -2,14 +2,10 @@
 import json { Json }
 import server/account
 import server/api_keys
-import server/auth
 import server/http { Request, Response, SignedIn }
 import server/members
 import server/verbs { Verbs }
 import ./state { database }
-
-// The `caller_kinds` of a route that takes a generator's key as well as a planner's session.
-pub const session_or_key: [auth.Kind] = ["_", "key"]
 
 pub fn add_routes(edit router: http.Router<Text>) {
   router.with(members.slow, group => group.write("POST /keys", create))
