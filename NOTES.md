@@ -56,6 +56,8 @@ None.
   planner's events and loads. A board's key reads their runs and feeds, but not the CSV. Every other
   signed-in route answers a key with 401. A key is sent only in a header.
 - Revoking a board's key ends its open feeds too.
+- A `for` that's null or isn't text gets a 400, as an unknown one does.
+- A planner may have 100 generators' keys, and 100 boards' keys.
 - An account has 100,000 idempotency keys a day, and a body's limit is on its bytes as they're sent,
   so indented or escaped JSON can get 413 where compact JSON fits.
 - In the CSV, a group's name gets a ' if a spreadsheet would run it, or change it as it would 007. A

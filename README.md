@@ -38,16 +38,19 @@ curl -s $api/runs/$(new_run)/events -H "$generator" --json '{"events": [
   {"type": "release", "call": "c1", "at_ms": 95000}]}'
 ```
 
-Or post a seeded load, watch the board, and download the figures. Then replay the same calls with no
-reservation, and compare the tandem's blocking.
+Or post a seeded load, watch it with a wall board's key, and download the figures. Then replay the same
+calls with no reservation, and compare the tandem's blocking.
 
 ```sh
+key=$(curl -s $api/keys -H "$planner" --json '{"label": "wall", "for": "board", "password": "a long password"}' | field '["key"]')
+board="Authorization: Bearer $key"
+
 run=$(new_run)
 curl -s $api/runs/$run/load -H "$generator" --json '{"seed": 7, "demands": [
   {"destination": "york", "calls_per_hour": [400, 700], "mean_hold_seconds": 180},
   {"destination": "leeds", "calls_per_hour": [350, 400], "mean_hold_seconds": 180}]}'
-curl -sN --max-time 1 $api/runs/$run/board -H "$planner" | while read -r line; do
-  if [ "$line" = "event: changed" ]; then curl -s $api/runs/$run -H "$planner"; fi
+curl -sN --max-time 1 $api/runs/$run/board -H "$board" | while read -r line; do
+  if [ "$line" = "event: changed" ]; then curl -s $api/runs/$run -H "$board"; fi
 done
 curl -s $api/runs/$run/hours.csv -H "$planner"
 
@@ -65,13 +68,14 @@ first, at each demand's first rate. They aren't counted, but their calls keep th
 | Route | What it does |
 |-|-|
 | `POST /join`, `/login`, `/logout`, `DELETE /me` | Manage a planner's account |
-| `POST`, `GET /keys`, `DELETE /keys/:id` | Manage generators' keys, which work only on the two routes marked * |
+| `POST`, `GET /keys`, `DELETE /keys/:id` | Manage keys. One that's `"for": "generator"`, the default, works only on the routes marked \*, and one that's `"for": "board"` only on those marked † |
 | `PUT`, `GET`, `DELETE /networks/:name`, `GET /networks` | Define networks |
-| `POST`, `GET /runs`, `GET`, `DELETE /runs/:id` | Start a run on a copy of a network, and see its occupancy and totals |
+| `POST /runs`, `DELETE /runs/:id` | Start a run on a copy of a network, or delete one |
+| `GET /runs` †, `GET /runs/:id` † | List the runs, or see one's occupancy and totals |
 | `POST /runs/:id/events` * | Route a batch of arrivals and releases, all or none. `at_ms` is simulated time since the run began, and defaults to the run's clock |
 | `POST /runs/:id/load` * | Play Poisson arrivals with exponential holding times, in the background, after any `warm_up_hours`. The run's `status` goes from `open` to `playing` to `finished` |
 | `POST /runs/:id/replays` | Play a seeded run again as a new one, with the reservations that you name changed |
-| `GET /runs/:id/board` | A server-sent `changed` event at once, and whenever the run changes. At each, a wall board reads `GET /runs/:id` |
+| `GET /runs/:id/board` † | A server-sent `changed` event at once, and whenever the run changes. At each, a wall board reads `GET /runs/:id` |
 | `GET /runs/:id/hours.csv` | A row for each hour and group |
 
 To retry a write safely, send it with a unique `Idempotency-Key` header. A retry within a day gets the
@@ -136,7 +140,8 @@ Of every change to the stored data, by any route or job:
 
 Of privacy: when a planner reads their networks, runs or hourly figures, nobody else's make any
 difference to what's found, or not found. That proof (src/privacy.stet) trusts each handler to pass
-its real caller. It doesn't cover replies to writes, the list of keys, timing or running out of memory.
+its real caller, or for a board's key, its planner. It doesn't cover replies to writes, the list of
+keys, timing or running out of memory.
 
 ### Checked at run time
 
@@ -158,5 +163,8 @@ A change is refused unless:
 - That any posted event keeps a run from taking a load, and that a seeded run takes no events.
 - That a board is told of changes.
 - That answers survive crashes and disk faults, and that a retry with its key isn't counted twice.
-- That every signed-in route but the two marked * refuses a generator's key, and that no reply to a
-  read or a write gives away another planner's work.
+- That every signed-in route refuses a generator's key unless it's marked \*, and a board's unless it's
+  marked †. Those three are reads, which the compiler keeps from saving anything.
+- That a board's key shows only its own planner's runs, and that it and its feeds end when it's revoked
+  or the account is deleted.
+- That no reply to a read or a write gives away another planner's work.

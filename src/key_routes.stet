@@ -1,10 +1,16 @@
-// API keys for traffic generators. A key can feed its planner's runs, and can do nothing else.
+// API keys. A traffic generator's can only feed its planner's runs, and a wall board's can only
+// read them.
+//
+// A generator's is a member's key, and a board's is a key of the team whose id is the planner's. So
+// the library tells them apart, and refuses each on any route that doesn't list its kind.
+import format
 import json { Json }
 import server/account
 import server/api_keys
 import server/http { Request, Response, SignedIn }
 import server/members
 import server/verbs { Verbs }
+import ./network { invalid }
 import ./state { database }
 
 pub fn add_routes(edit router: http.Router<Text>) {
@@ -13,23 +19,61 @@ pub fn add_routes(edit router: http.Router<Text>) {
   router.write("DELETE /keys/:id", revoke)
 }
 
-// This needs the password, so that a stolen session can't make a key that outlasts it.
-fn create(caller: SignedIn<Text>, request: Request) -> Response {
-  (password, label) = (account.password_if_sent(request), account.text_in(request, "label"))
-  api_keys.create(request, caller, password, label, database, password_grace: 0s, (_, _, key) => {
-    http.json_of(201, key)
-  })
+type Purpose = generator | board
+data KeyView { key: format.Flat<api_keys.Key>, purpose: Purpose }
+KeyView is Json { purpose as "for" }
+
+// The library calls a team's key's maker its `creator`. Here that's always the planner who's
+// asking.
+fn view_of(key: api_keys.Key, purpose: Purpose) -> KeyView {
+  KeyView { key: format.Flat(api_keys.Key { ..key, creator: none }), purpose }
 }
 
-data KeyList is Json { keys: List<api_keys.Key> }
+// This needs the password, so that a stolen session can't make a key that outlasts it.
+fn create(caller: SignedIn<Text>, request: Request, body: http.Body) -> Response {
+  (password, label) = (account.password_if_sent(request), account.text_in(request, "label"))
+  purpose = purpose_in(request, body) else fail invalid("for", "must be generator or board")
+  rights: api_keys.Rights = match purpose {
+    :generator => :member
+    :board => :team(caller.id)
+  }
+
+  api_keys.create(
+    request,
+    caller,
+    password,
+    label,
+    database,
+    password_grace: 0s,
+    rights: rights,
+    (_, _, key) => { http.json_of(201, view_of(key, purpose)) },
+  )
+}
+
+// The body may be JSON or a form. Returns none if its `for` is anything but a Purpose.
+fn purpose_in(request: Request, body: http.Body) -> Purpose? {
+  if account.text_if_sent(request, "for") is some(name) { return Purpose.from_name(name) }
+
+  // That passes over a JSON value that isn't text, as if it had been left out.
+  sent = json.parse(body.bytes) catch _ { return :generator }
+  if sent.member("for") is :missing { :generator } else { none }
+}
+
+data KeyList is Json { keys: List<KeyView> }
 
 fn list(caller: SignedIn<Text>) -> KeyList {
-  KeyList { keys: api_keys.list(database.members(), :member(caller.id)) }
+  accounts = database.members()
+  generators = api_keys.list(accounts, :member(caller.id)).map(key => view_of(key, :generator))
+  boards = api_keys.list(accounts, :team(caller.id)).map(key => view_of(key, :board))
+
+  // Later ids sort after earlier ones.
+  KeyList { keys: (generators + boards).sorted_by(view => view.key.value.id[..]) }
 }
 
 fn revoke(caller: SignedIn<Text>, request: Request, id: Str) -> Response {
   database.write(request, caller, (_, tx) => {
-    api_keys.revoke(edit tx, :member(caller.id), id)
+    is_boards = api_keys.list(tx.members, :team(caller.id)).any(key => key.id == id)
+    api_keys.revoke(edit tx, if is_boards { :team(caller.id) } else { :member(caller.id) }, id)
     http.empty(204)
   })
 }

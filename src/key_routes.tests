@@ -1,5 +1,8 @@
-import server/scenarios
-import ./scenes { arrival_of, new_generator, new_run, north, planner, post_events, with_server }
+import server/scenarios { Reply, TestClient, kill, start, wait }
+import ./scenes {
+  arrival_of, new_board, new_generator, new_run, north, planner, post_events, rush_hour,
+  with_server,
+}
 
 with scenarios
 
@@ -23,7 +26,7 @@ test "a key ends with its planner's account, even if the name is taken again" {
     ann = planner("ann")
     generator = new_generator(ann)
     expect ann.delete("/me").status() == 204
-    scenarios.wait(1m)
+    wait(1m)
     run = new_run(planner("ann"))
     expect post_events(generator, run, [arrival_of("a", "york")]).status() == 401
   })
@@ -51,5 +54,135 @@ test "making a key takes the password" {
     ann = planner("ann")
     expect ann.post("/keys", `{"label":"traces"}`).status() == 403
     expect ann.get("/keys").int_at("keys.size") == 0
+  })
+}
+
+// ## Boards' keys
+
+// `purpose` is JSON, or none to leave it out.
+fn make_key(ann: TestClient, purpose: Str?) -> Reply {
+  field = if purpose is some(value) { `,"for":` + value } else { "" }
+  ann.post("/keys", `{"label":"lab","password":"ann password"` + field + "}")
+}
+
+test "a key is for a generator unless it's made for a board, and keys are listed oldest first" {
+  with_server(() => {
+    ann = planner("ann")
+    made =
+      [some(`"board"`), none, some(`"board"`), some(`"generator"`)].map(it => make_key(ann, it))
+    expect made.map(key => key.text_at("for")) == ["board", "generator", "board", "generator"]
+
+    kill()
+    start([])
+    listed = ann.get("/keys")
+    expect listed.int_at("keys.size") == 4
+    for i, key in made {
+      for field in ["id", "label", "created_at", "for"] {
+        expect listed.text_at("keys.{i}.{field}") == key.text_at(field)
+      }
+    }
+  })
+}
+
+test "a key can't be for anything else" {
+  with_server(() => {
+    ann = planner("ann")
+    for purpose in [`"admin"`, `"Board"`, `""`, "1", "true", `["board"]`, "null"] {
+      refused = make_key(ann, purpose)
+      expect refused.status() == 400 and refused.text_at("field") == "for"
+    }
+
+    expect ann.post("/keys", "label=lab&password=ann+password&for=admin", :form).text_at("field")
+      == "for"
+    expect ann.get("/keys").int_at("keys.size") == 0
+  })
+}
+
+test "a board's key reads its own planner's runs, and is told when they change" {
+  with_server(() => {
+    (ann, bob) = (planner("ann"), planner("bob"))
+    (run, bobs_run) = (new_run(ann), new_run(bob))
+    ((board, _), generator) = (new_board(ann), new_generator(ann))
+    feed = board.stream("{run}/board")
+    _ = feed.next(2s)
+    expect post_events(generator, run, [arrival_of("a", "york")]).status() == 200
+    expect feed.next(2s).header("event") == "changed"
+    for path in ["/runs", run] {
+      expect board.get(path).status() == 200 and board.get(path).body == ann.get(path).body
+      expect generator.get(path).status() == 401
+    }
+
+    expect generator.stream("{run}/board").response.status() == 401
+    expect board.get(bobs_run).status() == 404
+    expect board.stream("{bobs_run}/board").response.status() == 404
+  })
+}
+
+test "every other signed-in route answers a board's key with 401" {
+  with_server(() => {
+    ann = planner("ann")
+    (run, (board, key)) = (new_run(ann), new_board(ann))
+    replies = [
+      post_events(board, run, [arrival_of("a", "york")]),
+      board.post("{run}/load", rush_hour),
+      board.post("{run}/replays", "\{}"),
+      board.post("/runs", `{"network":"north"}`),
+      board.delete(run),
+      board.get("{run}/hours.csv"),
+      board.get("/networks"),
+      board.get("/networks/north"),
+      board.put("/networks/north", north),
+      board.delete("/networks/north"),
+      board.get("/keys"),
+      make_key(board, `"board"`),
+      board.delete(key),
+      board.post("/logout", ""),
+      board.call("DELETE", "/me", `{"password":"ann password"}`),
+    ]
+
+    expect replies.map(reply => reply.status()) == List.filled(replies.size, 401)
+  })
+}
+
+test "revoking a board's key ends it and its feed, and no other" {
+  with_server(() => {
+    ann = planner("ann")
+    (run, (board, key), (other, _)) = (new_run(ann), new_board(ann), new_board(ann))
+    (feed, other_feed) = (board.stream("{run}/board"), other.stream("{run}/board"))
+    _ = (feed.next(2s), other_feed.next(2s))
+    expect planner("bob").delete(key).status() == 404 and board.get(run).status() == 200
+
+    expect ann.delete(key).status() == 204
+    _ = post_events(ann, run, [arrival_of("a", "york")])
+    expect feed.read_for(2s).is_empty() and feed.wait_for_close(1s) is not none
+    expect board.get(run).status() == 401 and ann.delete(key).status() == 404
+    expect other_feed.next(2s).header("event") == "changed" and other.get(run).status() == 200
+  })
+}
+
+fn is_stored(label: Str) -> Bool {
+  scenarios.stored_rows().any(row => row.value.contains(label))
+}
+
+test "a board's key and its feed end with the account, even if the name is taken again" {
+  with_server(() => {
+    ann = planner("ann")
+    (run, (board, _)) = (new_run(ann), new_board(ann))
+    feed = board.stream("{run}/board")
+    _ = feed.next(2s)
+
+    expect is_stored("ann wall")
+
+    // On a slow disk, the account's rows and keys are still there for a while.
+    scenarios.set_disk_fault(each(:ok, :slow(5s)))
+    expect ann.delete("/me").status() == 204
+    expect board.get(run).status() == 401 and board.get("/runs").status() == 401
+    expect feed.wait_for_close(2s) is not none
+
+    scenarios.set_disk_fault(:ok)
+    wait(1m)
+    expect not is_stored("ann wall")
+    new_anns_run = new_run(planner("ann"))
+    for path in ["/runs", new_anns_run, "/networks"] { expect board.get(path).status() == 401 }
   })
 }

@@ -23,10 +23,12 @@ import ./replays
 import ./run_routes
 import ./state { database }
 
-// A private row can only be read for its owner, once they've signed in or in a change or a job
-// that's for them. That takes this claim and those in access.stet. It doesn't hide keys or counts.
+// A private row can only be read for its owner, once they or their board have signed in, or in a
+// change or a job that's for them. That takes this claim and those in access.stet. It doesn't hide
+// keys or counts.
 claim never uses private_rows.read_as except [
   access.viewer_for,
+  access.viewer_for_watching,
   access.writer_for,
   access.viewer_for_job,
 ]

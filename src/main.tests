@@ -4,8 +4,8 @@ import server/request_search
 import server/scenarios { anonymous, day, wait }
 import server/two_worlds
 import ./scenes {
-  arrival_of, log_in, new_generator, new_run, north, planner, post_events, release_of, rush_hour,
-  await_finish, sign_up, with_server,
+  arrival_of, log_in, new_board, new_generator, new_run, north, planner, post_events, release_of,
+  rush_hour, await_finish, sign_up, with_server,
 }
 
 with scenarios
@@ -13,6 +13,7 @@ with scenarios
 // If one of the next three tests can't make a route work, send that route a request here.
 fn set_up_customer(name: Str) -> Customer {
   (owner, spare) = (sign_up(name), log_in(name))
+  ((board, _), (spare_board, spare_key)) = (new_board(owner), new_board(owner))
   _ = owner.put("/networks/{name}", north.replace("tandem", "{name} tandem"))
   run = new_run(owner, name)
   _ = post_events(owner, run, [arrival_of("{name} 1", "york"), arrival_of("{name} 2", "york")])
@@ -23,14 +24,21 @@ fn set_up_customer(name: Str) -> Customer {
   _ = owner.post("{seeded}/replays", `{"reserved":{"direct":1}}`)
   generator = new_generator(owner)
   Customer {
-    people: [owner, generator],
+    people: [owner, generator, board],
     // Anyone may sign up or log in, with a key or without.
-    refused: [(generator, "/* except /runs/:id/events /runs/:id/load /join /login")],
-    leavers: [(spare, spare.new_request("POST", "/logout", ""))],
+    refused: [
+      (generator, "/* except /runs/:id/events /runs/:id/load /join /login"),
+      (board, "/* except /runs /runs/:id /runs/:id/board /join /login"),
+      (board, "POST PUT PATCH DELETE /runs/*"),
+    ],
+    leavers: [
+      (spare, spare.new_request("POST", "/logout", "")),
+      (spare_board, owner.new_request("DELETE", spare_key, "")),
+    ],
   }
 }
 
-test "each route keeps planners apart, and only two take a generator's key" {
+test "each route keeps planners apart, and takes only the keys that are meant for it" {
   set_time_limit(5m)
   access_test.run(with_server, set_up_customer)
 }

@@ -5,7 +5,7 @@ import server/http { Created, Reply, Request, Response, SignedIn }
 import server/jobs
 import server/private_rows { Private }
 import server/verbs { Verbs }
-import ./access { Viewer }
+import ./access { Viewer, planner_or_board }
 import ./network { Name }
 import ./run { Run, RunView, Summary }
 import ./state { State, database }
@@ -13,9 +13,11 @@ import ./switch { Switch }
 
 pub fn add_routes(edit router: http.Router<Text>) {
   router.write("POST /runs", create)
-  router.read("GET /runs", list)
-  router.read("GET /runs/:id", show)
   router.write("DELETE /runs/:id", delete)
+  router.with(http.Options { caller_kinds: planner_or_board }, group => {
+    group.read("GET /runs", list)
+    group.read("GET /runs/:id", show)
+  })
 
   database.background(edit router, operator => {
     jobs.when_due(
@@ -59,7 +61,8 @@ fn start_run(edit state: State, viewer: Viewer, id: Str, name: Name, now: Moment
 data RunList is Json { runs: List<Summary> }
 
 fn list(caller: SignedIn<Text>, request: Request) -> RunList {
-  database.read(request, state => RunList { runs: summaries(state, access.viewer_for(caller)) })
+  viewer = access.viewer_for_watching(caller, database.members())
+  database.read(request, state => RunList { runs: summaries(state, viewer) })
 }
 
 pub fn summaries(state: State, viewer: Viewer) -> List<Summary> {
@@ -73,7 +76,8 @@ fn summaries_of(rows: [(Text, Private<Run>?)], viewer: Viewer) -> List<Summary> 
 }
 
 fn show(caller: SignedIn<Text>, request: Request, id: Str) -> RunView {
-  database.read(request, state => view_of(state, access.viewer_for(caller), id))
+  viewer = access.viewer_for_watching(caller, database.members())
+  database.read(request, state => view_of(state, viewer, id))
 }
 
 pub fn view_of(state: State, viewer: Viewer, id: Str) -> RunView {

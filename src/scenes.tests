@@ -75,6 +75,14 @@ pub fn new_generator(owner: TestClient) -> TestClient {
   as_user("{owner.name} generator").with_header("authorization", "Bearer {made.text_at("key")}")
 }
 
+// Returns a client that has a new board's key of this planner's, and the path that revokes it.
+pub fn new_board(owner: TestClient) -> (TestClient, Text) {
+  form = "label={owner.name}+wall&for=board&password={owner.name}+password"
+  made = owner.post("/keys", form, :form)
+  board = as_user("{owner.name} board").with_header("authorization", "Bearer {made.text_at("key")}")
+  (board, "/keys/{made.text_at("id")}")
+}
+
 // A load for "north": about 400 calls in three hours.
 pub const rush_hour: Str = `{"seed":7,"demands":[`
   + `{"destination":"york","calls_per_hour":[100,200,0],"mean_hold_seconds":180},`

@@ -1,4 +1,5 @@
 // The stored data, and the rules that every change to it has to follow.
+import server/api_keys
 import server/private_rows { Private }
 import server/saved_state { Tx }
 import server/store
@@ -91,6 +92,7 @@ pub fn State.remove_planner(edit self, edit tx: Tx, _planner: Str) -> Bool {
   }
 
   _ = @networks.remove_range(:under(tx.user_id))
+  api_keys.revoke_team_keys(edit tx, copy tx.user_id)  // their boards' keys
   false
 }
 
