@@ -118,7 +118,7 @@ Of routes:
 - A call, posted or seeded, is offered on the run's route for its own destination.
 - A posted arrival's answer names the group that took it, and releasing the call frees one circuit
   there. Telling calls apart by their ids and keeping the clock are only tested.
-- A batch's reply is made from one answer for each event, in order, and each names its event's call.
+- A batch has one answer for each event, in order, and all of them are handed to the JSON writer.
 
 Of seeded loads:
 - A group's busy count is the number of calls in progress on it. An arrival finds the circuits of
