@@ -1,7 +1,8 @@
 # Notes
 
 ## Open questions about the spec
-None.
+- Should a planner be able to delete one sizing? The ticket gives no way to, so a run's 101st sizing
+  gets 409, and the first 100 stay. To ask more, size a replay of the run.
 
 ## Rules that must always hold
 1. An overflow call seizes a circuit only when the group's idle circuits exceed its reservation.
@@ -11,12 +12,17 @@ None.
 4. Alternates are tried in their declared order, and no call tries the same group twice.
 5. Every arrival ends up either carried on exactly one group or counted as blocked, except that no
    warm-up call is ever counted.
-6. Replaying a seed offers the very same calls, whatever the reservations are.
-7. Nobody sees or changes another planner's networks and runs.
+6. Replaying a seed offers the very same calls, whatever the circuits and reservations are.
+7. Nobody sees or changes another planner's networks, runs and sizings.
 8. An hour's figures never change once it's over, and a run's hours add up to its totals.
 9. A run keeps the groups, reservations and routes that it started with, and its load once it has one.
 10. A load with no warm-up, and any replay of an old run, gives the same figures as in earlier releases.
 11. A board's key never changes anything, and never shows another planner's work.
+12. Every counted arrival is counted once for its own destination, so each hour's figures by
+    destination add up to those by group.
+13. A size that was found meets its target when it's replayed, and one circuit fewer misses it or is
+    below the reservation. The same question always gets the same answer.
+14. A sizing changes no run.
 
 ## Other rules that a user would notice
 - Accounts share nothing, so a team has to share an account. Anyone who can reach the server may sign
@@ -47,19 +53,30 @@ None.
   load's `hours` are the counted ones.
 - A warm-up counts toward the limits of 744 hours and 50 million calls. The 400 names `warm_up_hours`
   if that's negative or takes the load past 744 hours, and `demands` if there are too many calls.
-- A replay has its original's warm-up, and plays it with its own reservations.
+- A replay has its original's warm-up, and plays it with its own circuits and reservations.
 - A load ends with the calls that are then in progress still counted as busy.
 - The same seed gives the same calls only with the same demands, in the same order.
+- A run that had a load or any event, even a release, before there were figures by destination never
+  gets them, though it may still be playing or taking events. It can be replayed and sized if it's
+  seeded.
+- A destination's figures cover all of a load's demands for it. One that has no demand has rows of
+  zeros.
+- A replay that has both too many circuits and too large a reservation gets the 400 that names
+  `circuits`.
+- A sizing's `target` is taken exactly as it's written, so 1 call in 3 misses 0.3333333333333333. A
+  null `hours` or `destinations` is the same as leaving it out.
+- A sizing of a run with no load gets 409 `no_load`, even if its group, hours or destinations are
+  unknown too.
 - A board moves once for each posted batch or each counted hour of a load, and may skip to the latest
   state. Its feed says only `changed`, and ends when its run is deleted.
 - A key is for a generator, unless it's made with `"for": "board"`. A generator's key posts its
-  planner's events and loads. A board's key reads their runs and feeds, but not the CSV. Every other
-  signed-in route answers a key with 401. A key is sent only in a header.
+  planner's events and loads. A board's key reads their runs and feeds, but not the CSVs or
+  sizings. Every other signed-in route answers a key with 401. A key is sent only in a header.
 - Revoking a board's key ends its open feeds too.
 - A `for` that's null or isn't text gets a 400, as an unknown one does.
 - A planner may have 100 generators' keys, and 100 boards' keys.
 - An account has 100,000 idempotency keys a day, and a body's limit is on its bytes as they're sent,
   so indented or escaped JSON can get 413 where compact JSON fits.
-- In the CSV, a group's name gets a ' if a spreadsheet would run it, or change it as it would 007. A
-  name that looks like a date, such as MAR12, gets none.
-- Deleting an account deletes its networks and runs, and ends its keys and their open feeds.
+- In a CSV, a group's or a destination's name gets a ' if a spreadsheet would run it, or change it as
+  it would 007. A name that looks like a date, such as MAR12, gets none.
+- Deleting an account deletes its networks, runs and sizings, and ends its keys and their open feeds.
