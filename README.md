@@ -74,7 +74,7 @@ first, at each demand's first rate. They aren't counted, but their calls keep th
 | `GET /runs` †, `GET /runs/:id` † | List the runs, or see one's occupancy and totals |
 | `POST /runs/:id/events` * | Route a batch of arrivals and releases, all or none. `at_ms` is simulated time since the run began, and defaults to the run's clock |
 | `POST /runs/:id/load` * | Play Poisson arrivals with exponential holding times, in the background, after any `warm_up_hours`. The run's `status` goes from `open` to `playing` to `finished` |
-| `POST /runs/:id/replays` | Play a seeded run again as a new one, with the reservations that you name changed |
+| `POST /runs/:id/replays` | Play a seeded run again as a new one, with the `circuits` and `reserved` that you give by group name changed together |
 | `GET /runs/:id/board` † | A server-sent `changed` event at once, and whenever the run changes. At each, a wall board reads `GET /runs/:id` |
 | `GET /runs/:id/hours.csv` | A row for each hour and group |
 
@@ -129,8 +129,8 @@ Of seeded loads:
 - The end of a warm-up sets every count to zero, and keeps every call in progress. The arrivals that
   are then counted are as many as were drawn for the counted hours so far. That the warm-up is played
   in full, at the first rates, is only tested.
-- A replay has its original's load, warm-up and routes, and groups that differ only in the
-  reservations that were named. So it's offered the same calls.
+- A replay has its original's load, warm-up and routes, and groups that differ only in the circuits
+  and reservations that were named. So it's offered the same calls.
 
 Of every change to the stored data, by any route or job:
 - No change for one planner touches another's networks or runs.

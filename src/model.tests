@@ -238,13 +238,14 @@ fn model_after(network: Network, posted: Load) -> Model {
   model
 }
 
-// Both runs are compared with a model that's given the same calls, so any call that a reservation
-// added, dropped or moved would show.
+// Both runs are compared with a model that's given the same calls, so any call that a change of
+// groups added, dropped or moved would show.
 test "a load and its replay agree with the model" (
   plan: Plan,
   seed: Int,
   streams: Streams,
   warm_up_hours: Few,
+  sizes: [Few?; 3],
   reservations: [Few?; 3],
 ) {
   with_server(() => {
@@ -252,7 +253,13 @@ test "a load and its replay agree with the model" (
     (run, load) = (run_on(ann, plan.network()), load_of(seed, streams, warm_up_hours))
     expect ann.post("{run}/load", json.encode(load)).status() == 202
 
-    var changed = plan.network(), reserved = json.object()
+    var changed = plan.network(), circuits = json.object(), reserved = json.object()
+    for i, beyond_reserved in sizes {
+      edit group = changed.groups[i]
+      group.circuits = group.reserved + (beyond_reserved else continue)
+      circuits = circuits.put(group.name, group.circuits)
+    }
+
     for i, wanted in reservations {
       edit group = changed.groups[i]
       group.reserved = min(wanted else continue, group.circuits)
@@ -261,7 +268,8 @@ test "a load and its replay agree with the model" (
 
     // The original may still be playing, and the planner's network has been replaced.
     expect ann.put("/networks/drawn", north).status() == 204
-    created = ann.post("{run}/replays", json.object().object("reserved", reserved).finish())
+    changes = json.object().object("circuits", circuits).object("reserved", reserved)
+    created = ann.post("{run}/replays", changes.finish())
     replay = "/runs/{created.text_at("run.id")}"
     for (path, network) in [(run, plan.network()), (replay, changed)] {
       await_finish(ann, path)

@@ -1,4 +1,4 @@
-// Plays a run's seeded load again, as a new run with other reservations.
+// Plays a run's seeded load again, as a new run with other circuits or reservations.
 import error
 import json { Json }
 import server/http { Created, Reply, Request, Response, SignedIn }
@@ -6,7 +6,7 @@ import server/private_rows { Private }
 import server/saved_state { Tx }
 import server/verbs { Verbs }
 import ./access { Viewer }
-import ./network { Circuits, Group, invalid }
+import ./network { Circuits, Group, invalid, max_circuits }
 import ./playback
 import ./run { Run }
 import ./state { State, database }
@@ -14,7 +14,8 @@ import ./switch { Switch }
 
 pub fn add_routes(edit router: http.Router<Text>) { router.write("POST /runs/:id/replays", replay) }
 
-data Changes is Json { reserved: Map<Text, Circuits> = Map() }  // by group name
+// Both are by group name. The limit on `circuits` is on their total, so `applied_to` tests it.
+data Changes is Json { circuits: Map<Text, Int> = Map(), reserved: Map<Text, Circuits> = Map() }
 
 fn replay(caller: SignedIn<Text>, request: Request, id: Str, changes: Changes) -> Response {
   database.write(request, caller, (state, tx) => {
@@ -42,11 +43,11 @@ fn start_replay(
     identical(state.routes.row(viewer.key(result.0)), (old state).routes.row(viewer.key(id)))
   }
 
-  // Its groups differ only in the reservations that were named.
+  // Its groups differ only in the circuits and reservations that were named.
   claim if succeeds {
     viewer.read((old state).runs.row(viewer.key(id))) is some(original)
       and viewer.read(state.runs.row(viewer.key(result.0))) is some(run)
-      and differ_only_by(changes.reserved, original.switch.groups(), run.switch.groups())
+      and differ_only_by(changes, original.switch.groups(), run.switch.groups())
   }
 
   original = viewer.open(state.runs.get(viewer.key(id)))
@@ -56,7 +57,7 @@ fn start_replay(
   // Wrapping the load again gives the same row. Saying so here shortens the search for a proof.
   prove identical(state.loads.row(viewer.key(id)), some(Private(tx.user_id, load)))
 
-  switch = Switch(with_reservations(original.switch.groups(), changes.reserved))
+  switch = Switch(changes.applied_to(original.switch.groups()))
   var run = Run { network: original.network, created_at: tx.now, switch, replay_of: id }
   run.begin_load(load.seed, load.hours(), load.warm_up_hours)
 
@@ -68,31 +69,47 @@ fn start_replay(
   (new_id, run)
 }
 
-fn with_reservations(groups: [Group], reserved: Map<Text, Circuits>) -> List<Group> {
-  claim if succeeds { differ_only_by(reserved, groups, result) }
+// Fails with a 400 that names the field at fault, unless the changed groups could be a network's.
+fn Changes.applied_to(self, groups: [Group]) -> List<Group> {
+  claim if succeeds { differ_only_by(self, groups, result) }
+  claim if succeeds { result.sum(group => Int(group.circuits)) <= 100_000 }
 
-  if reserved.any((name, _) => not groups.any(group => group.name == name)) {
-    fail invalid("reserved", "names a group that the network lacks")
-  }
+  check_names("circuits", @circuits.keys(), groups)
+  check_names("reserved", @reserved.keys(), groups)
+  sizes = groups.map(group => {
+    Circuits.of(@circuits.get(group.name) else group.circuits) else fail bad_circuits()
+  })
+
+  if sizes.sum(size => Int(size)) > max_circuits { fail bad_circuits() }
 
   var changed = List<Group>()
-  for group in groups {
-    wanted = reserved.get(group.name) else group.reserved
-    if wanted > group.circuits {
+  for i, group in groups {
+    reserved = @reserved.get(group.name) else group.reserved
+    if reserved > sizes[i] {
       fail invalid("reserved", "can't be more than a group's circuits")
     }
 
-    changed.push(Group { ..group, reserved: wanted })
+    changed.push(Group { ..group, circuits: sizes[i], reserved })
   }
 
   changed
 }
 
-// Nothing changes but the reservations that were named.
-spec fn differ_only_by(reserved: Map<Text, Circuits>, groups: [Group], changed: [Group]) -> Bool {
+fn check_names(field: Str, names: [Text], groups: [Group]) {
+  if names.any(name => not groups.any(group => group.name == name)) {
+    fail invalid(field, "names a group that the network lacks")
+  }
+}
+
+fn bad_circuits() -> error.Error {
+  invalid("circuits", "can't be negative, or come to more than {max_circuits} in all")
+}
+
+// Nothing changes but the circuits and reservations that were named.
+spec fn differ_only_by(changes: Changes, groups: [Group], changed: [Group]) -> Bool {
   changed.size == groups.size and every i, group in groups {
     changed[i].name == group.name
-      and changed[i].circuits == group.circuits
-      and changed[i].reserved == (reserved.get(group.name) else group.reserved)
+      and changed[i].circuits == (changes.circuits.get(group.name) else group.circuits)
+      and changed[i].reserved == (changes.reserved.get(group.name) else group.reserved)
   }
 }

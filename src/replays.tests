@@ -1,5 +1,7 @@
 import server/scenarios { TestClient }
-import ./scenes { await_finish, hours_of, new_run, planner, rush_hour, with_server }
+import ./scenes {
+  await_finish, hours_of, new_run, planner, played_town, replayed, rush_hour, with_server,
+}
 
 with scenarios
 
@@ -8,12 +10,6 @@ fn finished_run(client: TestClient) -> Text {
   _ = client.post("{run}/load", rush_hour)
   await_finish(client, run)
   run
-}
-
-fn replayed(client: TestClient, run: Str, changes: Str) -> Text {
-  replay = "/runs/{client.post("{run}/replays", changes).text_at("run.id")}"
-  await_finish(client, replay)
-  replay
 }
 
 // Returns each hour's and group's first_choice_offered.
@@ -59,5 +55,47 @@ test "a replay needs a seeded run, and reservations that fit its groups" {
 
     expect ann.get("/runs").int_at("runs.size") == 2
     expect ann.post("{run}/replays", `{"reserved":{"tandem":3}}`).status() == 201
+  })
+}
+
+test "a replay may change a group's circuits, and keeps its reservation" {
+  with_server(() => {
+    ann = planner("ann")
+    run = played_town(ann)
+    replay = replayed(ann, run, `{"circuits":{"tandem":46}}`)
+    expect ["0.circuits", "0.reserved", "1.circuits", "1.reserved"].map(
+      field => ann.get(replay).int_at("groups.{field}")
+    ) == [20, 0, 46, 3]
+    expect offered(ann, replay) == offered(ann, run)
+    expect ann.get(run).int_at("groups.1.circuits") == 30
+  })
+}
+
+test "a replay's circuits and reservations are applied together, within a network's limits" {
+  with_server(() => {
+    ann = planner("ann")
+    run = played_town(ann)
+    for (changes, field) in [
+      (`{"circuits":{"tandem":2}}`, "reserved"),
+      (`{"circuits":{"tandem":40},"reserved":{"tandem":41}}`, "reserved"),
+      (`{"circuits":{"ring":5}}`, "circuits"),
+      (`{"circuits":{"tandem":-1}}`, "circuits"),
+      (`{"circuits":{"tandem":99981}}`, "circuits"),
+      (`{"circuits":{"tandem":9223372036854775807}}`, "circuits"),
+      (`{"circuits":{"tandem":99981},"reserved":{"direct":21}}`, "circuits"),
+    ] {
+      refused = ann.post("{run}/replays", changes)
+      expect refused.status() == 400 and refused.text_at("field") == field
+    }
+
+    expect ann.get("/runs").int_at("runs.size") == 1
+    for changes in [
+      `{"circuits":{"tandem":2},"reserved":{"tandem":2}}`,
+      `{"circuits":{"tandem":40},"reserved":{"tandem":40}}`,
+      `{"circuits":{"tandem":99980}}`,
+      `{"circuits":{"tandem":100000,"direct":0}}`,
+    ] {
+      expect ann.post("{run}/replays", changes).status() == 201
+    }
   })
 }

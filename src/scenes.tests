@@ -91,3 +91,30 @@ pub const rush_hour: Str = `{"seed":7,"demands":[`
 pub fn await_finish(client: TestClient, run: Str) {
   expect scenarios.becomes_true(5m, () => client.get(run).text_at("run.status") == "finished")
 }
+
+pub fn replayed(client: TestClient, run: Str, changes: Str) -> Text {
+  replay = "/runs/{client.post("{run}/replays", changes).text_at("run.id")}"
+  await_finish(client, replay)
+  replay
+}
+
+// Like "north" but larger, and Hull shares the direct group with no alternate.
+pub const town: Str = `{"groups":[`
+  + `{"name":"direct","circuits":20,"reserved":0},`
+  + `{"name":"tandem","circuits":30,"reserved":3}],"destinations":[`
+  + `{"name":"york","first_choice":"direct","alternates":["tandem"]},`
+  + `{"name":"leeds","first_choice":"tandem"},{"name":"hull","first_choice":"direct"}]}`
+
+pub const town_load: Str = `{"seed":7,"warm_up_hours":1,"demands":[`
+  + `{"destination":"york","calls_per_hour":[400,700],"mean_hold_seconds":180},`
+  + `{"destination":"leeds","calls_per_hour":[350,400],"mean_hold_seconds":180},`
+  + `{"destination":"hull","calls_per_hour":[20,30],"mean_hold_seconds":180}]}`
+
+// Defines "town", and returns the path of a run on it that has played `town_load`.
+pub fn played_town(client: TestClient) -> Text {
+  expect client.put("/networks/town", town).status() == 204
+  run = new_run(client, "town")
+  expect client.post("{run}/load", town_load).status() == 202
+  await_finish(client, run)
+  run
+}
