@@ -6,8 +6,9 @@ import server/verbs { Verbs }
 import ./access { Viewer, planner_or_generator }
 import ./network { Name, Route }
 import ./run { EventTime, Run, hour_ms }
-import ./state { Call, CallKey, State, database }
+import ./state { Call, CallKey, HourKey, State, database }
 import ./switch { Switch }
+import ./tally { Tally, counts_once }
 
 pub fn add_routes(edit router: http.Router<Text>) {
   router.with(http.Options { max_body: 1 << 20, caller_kinds: planner_or_generator }, group => {
@@ -46,7 +47,7 @@ fn post(caller: SignedIn<Text>, request: Request, id: Str, batch: Batch) -> Resp
 
 fn play(edit state: State, viewer: Viewer, id: Str, events: [Event]) -> List<Answer> {
   // Each arrival is routed by the routes that this run was started with.
-  claim before arrive(_, _, _, given, _) {
+  claim before arrive(_, _, _, _, given, _) {
     viewer.read((old state).routes.row(viewer.key(id))) == given
   }
 
@@ -61,7 +62,12 @@ fn play(edit state: State, viewer: Viewer, id: Str, events: [Event]) -> List<Ans
     fail error.conflict("this run's traffic comes from its load", code: "run_is_seeded")
   }
 
+  // Every batch saves an hour, so this is the run's first.
+  if state.totals.count_under(viewer.key(id)) == 0 { run.counts_destinations = true }
+
   routes = viewer.open(state.routes.get(viewer.key(id)))
+  var tallies = viewer.read(state.tallies.get((viewer.planner(), id, run.hour())))
+    else List.filled(routes.size, Tally {})
   for i, event in events {
     invariant only_advances(old state, state, viewer, id) and run.load is none
     invariant viewer.read((old state).runs.row(viewer.key(id))) is some(was)
@@ -72,12 +78,12 @@ fn play(edit state: State, viewer: Viewer, id: Str, events: [Event]) -> List<Ans
     at_ms = event.at_ms() else run.clock_ms
 
     // The hour's totals are final.
-    if at_ms / hour_ms > run.hour() { state.save_run(viewer, id, run) }
+    if at_ms / hour_ms > run.hour() { state.save_run(viewer, id, run, tallies) }
 
     answer = {
       run.move_clock(at_ms)
       match event {
-        :arrival(arrival) => arrive(edit state, edit run, key, routes, arrival)
+        :arrival(arrival) => arrive(edit state, edit run, edit tallies, key, routes, arrival)
         :release(_) => release(edit state, edit run, key)
       }
     } catch e {
@@ -87,13 +93,14 @@ fn play(edit state: State, viewer: Viewer, id: Str, events: [Event]) -> List<Ans
     answers.push(answer)
   }
 
-  state.save_run(viewer, id, run)
+  state.save_run(viewer, id, run, tallies)
   answers
 }
 
 fn arrive(
   edit state: State,
   edit run: Run,
+  edit tallies: List<Tally>,
   key: CallKey,
   routes: Map<Text, Route>,
   arrival: Arrival,
@@ -115,13 +122,25 @@ fn arrive(
       }
   }
 
-  route = routes.get(arrival.destination)
+  // It's counted once for its own destination, under what became of it, and for no other.
+  claim if succeeds {
+    last Switch.offer(_, offered) returned carrier
+      and routes.position(arrival.destination) is some(own)
+      and counts_once((old tallies)[own], tallies[own], offered, carrier)
+      and tallies.size == (old tallies).size
+      and every i, tally in tallies { i == own or tally == (old tallies)[i] }
+  }
+
+  destination = routes.position(arrival.destination)
     else fail error.bad_request("the network has no such destination", code: "unknown_destination")
   if state.calls.has(key) {
     fail error.conflict("a call with this id is in progress", code: "call_in_progress")
   }
 
-  group = run.switch.offer(route) else return Answer { call: key.2, outcome: :blocked }
+  route = routes.value_at(destination)
+  carrier = run.switch.offer(route)
+  tallies[destination].add_call(route, carrier)
+  group = carrier else return Answer { call: key.2, outcome: :blocked }
   state.calls.insert(key, Call { group })
   Answer { call: key.2, outcome: :carried, group: run.switch.trunks[group].group.name }
 }
@@ -168,10 +187,16 @@ spec fn only_advances(before: State, after: State, viewer: Viewer, id: Str) -> B
     and every key: CallKey {
       (key.0, key.1) == viewer.key(id) or after.calls.row(key) == before.calls.row(key)
     }
-    and every key: (Text, Text, Int) {
+    and every key: HourKey {
       identical(after.totals.row(key), before.totals.row(key))
         or ((key.0, key.1) == viewer.key(id)
           and key.2 >= was.first_open_hour()
           and after.totals.row(key) is not none)
+    }
+    and every key: HourKey {
+      identical(after.tallies.row(key), before.tallies.row(key))
+        or ((key.0, key.1) == viewer.key(id)
+          and key.2 >= was.first_open_hour()
+          and after.tallies.row(key) is not none)
     }
 }

@@ -1,7 +1,8 @@
 import server/scenarios
 import ./run { hour_ms }
 import ./scenes {
-  arrival_of, hours_of, new_run, north, planner, post_events, release_of, with_server,
+  arrival_of, destinations_of, hours_of, new_run, north, planner, post_events, release_of, town,
+  with_server,
 }
 
 with scenarios
@@ -52,5 +53,60 @@ test "a group's name can't run as a spreadsheet's formula" {
     run = new_run(ann)
     _ = post_events(ann, run, [arrival_of("a", "york")])
     expect hours_of(ann, run)[1] == "0,'=1+1,1,0,1,1,0,0,1,0,0.000000"
+  })
+}
+
+// ## By destination
+
+const destinations_header: Str =
+  "hour,destination,offered,first_choice_carried,overflow_carried,blocked,blocking"
+
+test "each posted call counts for its own destination, and a refused batch for none" {
+  with_server(() => {
+    ann = planner("ann")
+    small = town
+      .replace(`"circuits":20,`, `"circuits":1,`)
+      .replace(`"circuits":30,"reserved":3`, `"circuits":2,"reserved":1`)
+    expect ann.put("/networks/small", small).status() == 204
+    run = new_run(ann, "small")
+    expect destinations_of(ann, run) == [destinations_header]
+
+    events = [
+      arrival_of("a", "york", 0),
+      arrival_of("b", "york"),
+      arrival_of("c", "york"),
+      arrival_of("d", "hull"),
+      arrival_of("e", "leeds"),
+      release_of("a", 2 * hour_ms),
+      arrival_of("f", "hull"),
+    ]
+
+    for batch in events.chunks(each(1, 7)) { expect post_events(ann, run, batch).status() == 200 }
+    expect post_events(ann, run, [arrival_of("g", "york"), arrival_of("h", "bath")]).status() == 400
+
+    scenarios.power_loss()
+    scenarios.start([])
+    expect destinations_of(ann, run) == [
+      destinations_header,
+      "0,york,3,1,1,1,0.333333",
+      "0,leeds,1,1,0,0,0.000000",
+      "0,hull,1,0,0,1,1.000000",
+      "1,york,0,0,0,0,",
+      "1,leeds,0,0,0,0,",
+      "1,hull,0,0,0,0,",
+      "2,york,0,0,0,0,",
+      "2,leeds,0,0,0,0,",
+      "2,hull,1,1,0,0,0.000000",
+    ]
+  })
+}
+
+test "a destination's name can't run as a spreadsheet's formula" {
+  with_server(() => {
+    ann = planner("ann")
+    expect ann.put("/networks/north", north.replace("york", "=1+1")).status() == 204
+    run = new_run(ann)
+    _ = post_events(ann, run, [arrival_of("a", "=1+1")])
+    expect destinations_of(ann, run)[1] == "0,'=1+1,1,1,0,0,0.000000"
   })
 }

@@ -129,6 +129,7 @@ test "every other signed-in route answers a board's key with 401" {
       board.post("/runs", `{"network":"north"}`),
       board.delete(run),
       board.get("{run}/hours.csv"),
+      board.get("{run}/destinations.csv"),
       board.get("/networks"),
       board.get("/networks/north"),
       board.put("/networks/north", north),

@@ -6,7 +6,8 @@ import server/scenarios { TestClient }
 import ./load { Demand, Load }
 import ./network { Destination, Group, Network }
 import ./scenes {
-  arrival_of, await_finish, hours_of, new_run, north, post_events, release_of, sign_up, with_server,
+  arrival_of, await_finish, destinations_of, hours_of, new_run, north, post_events, release_of,
+  sign_up, with_server,
 }
 
 with scenarios
@@ -15,7 +16,7 @@ with scenarios
 
 // `blocked` is the first try of a call that nobody carried.
 type Fate = carried | refused | blocked
-data Try { hour: Int, group: Text, is_overflow: Bool, fate: Fate }
+data Try { hour: Int, to: Text, group: Text, is_overflow: Bool, fate: Fate }
 
 type Model {
   network: Network,
@@ -36,7 +37,7 @@ fn Model.arrive(edit self, call: Str, to: Str) -> Text? {
     is_overflow = name != destination.first_choice
     has_room = group.circuits - @busy(name) > if is_overflow { group.reserved } else { 0 }
     fate = if has_room { Fate.carried } else { Fate.refused }
-    @tries.push(Try { hour: @hour(), group: name, is_overflow, fate })
+    @tries.push(Try { hour: @hour(), to, group: name, is_overflow, fate })
     if has_room {
       @carriers[call] = name
       return name
@@ -69,6 +70,25 @@ fn Model.csv_rows(self) -> List<Text> {
       rows.push(
         "{hour},{group.name},{group.circuits},{group.reserved},"
           + "{n[0]},{n[1]},{n[2]},{n[3]},{n[1] + n[3]},{n[4]},{blocking}"
+      )
+    }
+  }
+
+  rows
+}
+
+fn Model.destination_rows(self) -> List<Text> {
+  var rows = List<Text>()
+  for hour in 0..=@hour() {
+    for destination in @network.destinations {
+      tries = @tries.filter(it => it.hour == hour and it.to == destination.name)
+      offered = tries.count(it => not it.is_overflow)
+      first_choice = tries.count(it => it.fate is :carried and not it.is_overflow)
+      overflow = tries.count(it => it.fate is :carried and it.is_overflow)
+      blocked = tries.count(it => it.fate is :blocked)
+      blocking = if offered == 0 { "" } else { (F64(blocked) / F64(offered)).to_fixed(6) }
+      rows.push(
+        "{hour},{destination.name},{offered},{first_choice},{overflow},{blocked},{blocking}"
       )
     }
   }
@@ -183,6 +203,7 @@ test "posted events agree with the model" (plan: Plan, batches: Batches) {
         expect reply.json_at("results") == "[" + answers.filter_map(it => it).join(",") + "]"
         model = next
         expect_same(model, ann, run)
+        expect destinations_of(ann, run)[1..] == model.destination_rows()
       }
     }
   })

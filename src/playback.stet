@@ -165,7 +165,7 @@ fn save_hour(operator: Operator, playback: Playback, hour: Size, switch: Switch)
     // An earlier try's save can land after this try has begun.
     if not run.has_played(hour) {
       run.end_hour(hour, switch)
-      state.save_run(viewer, playback.run, run)
+      state.save_run(viewer, playback.run, run, [])
     }
 
     true

@@ -7,7 +7,7 @@ import ./access { Viewer }
 import ./figures
 import ./network_routes
 import ./run_routes
-import ./state { RunKey, State }
+import ./state { HourKey, RunKey, State }
 
 // The two states have the same rows of this planner's. Everyone else's may be anything.
 spec fn look_alike(a: State, b: State, planner: Str) -> Bool {
@@ -15,10 +15,14 @@ spec fn look_alike(a: State, b: State, planner: Str) -> Bool {
     if key.0 == planner {
       identical(a.networks.row(key), b.networks.row(key))
         and identical(a.runs.row(key), b.runs.row(key))
+        and identical(a.routes.row(key), b.routes.row(key))
     }
   }
-    and every key: (Text, Text, Int) {
-      if key.0 == planner { identical(a.totals.row(key), b.totals.row(key)) }
+    and every key: HourKey {
+      if key.0 == planner {
+        identical(a.totals.row(key), b.totals.row(key))
+          and identical(a.tallies.row(key), b.tallies.row(key))
+      }
     }
 }
 
@@ -55,6 +59,10 @@ pub proof fn others_figures_are_hidden(a: State, b: State, viewer: Viewer, id: S
   claim identical(
     outcome(() => figures.history_of(a, viewer, id)),
     outcome(() => figures.history_of(b, viewer, id)),
+  )
+  claim identical(
+    outcome(() => figures.destination_history_of(a, viewer, id)),
+    outcome(() => figures.destination_history_of(b, viewer, id)),
   )
 
   same_keys(a.totals.keys_in(:under(viewer.key(id))), b.totals.keys_in(:under(viewer.key(id))))

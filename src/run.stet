@@ -18,6 +18,9 @@ pub data Run {
   clock_ms: EventTime = 0,
   load: Progress? = none,
   replay_of: Text? = none,  // the id of a run that may since have been deleted
+
+  // This is set by the run's first traffic, unless that came in a release that only counted groups.
+  counts_destinations: Bool = false,
 }
 
 // `hours` and `hours_played` leave out the warm-up, as the run's clock and counts do.

@@ -62,9 +62,15 @@ pub fn busy(client: TestClient, run: Str) -> List<Int> {
   [shown.int_at("groups.0.busy"), shown.int_at("groups.1.busy")]
 }
 
-// Returns the lines of a run's CSV, without its byte-order mark or any quotes.
-pub fn hours_of(client: TestClient, run: Str) -> List<Text> {
-  reply = client.get("{run}/hours.csv")
+pub fn hours_of(client: TestClient, run: Str) -> List<Text> { csv_lines(client, "{run}/hours.csv") }
+
+pub fn destinations_of(client: TestClient, run: Str) -> List<Text> {
+  csv_lines(client, "{run}/destinations.csv")
+}
+
+// Returns the lines of a CSV, without its byte-order mark or any quotes.
+fn csv_lines(client: TestClient, path: Str) -> List<Text> {
+  reply = client.get(path)
   expect reply.status() == 200 and reply.header("content-type") == "text/csv; charset=utf-8"
   reply.body.trim_prefix("\u{feff}").lines().map(line => line.replace(`"`, ""))
 }

@@ -8,12 +8,16 @@ import ./load { Load }
 import ./network { Network, Route }
 import ./run { Run }
 import ./switch { Counts }
+import ./tally { Tally }
 
 // A planner's id, and a run's.
 pub type RunKey = (Text, Text)
 
 // A planner's id, a run's and a call's.
 pub type CallKey = (Text, Text, Text)
+
+// A planner's id, a run's, and one of its hours.
+pub type HourKey = (Text, Text, Int)
 
 // A posted call that's in progress, and the position of the group that carries it.
 pub data Call { group: Size }
@@ -48,28 +52,45 @@ pub type State {
 
   // By run and hour, each group's counts from the run's start to the end of that hour. So an hour's
   // figures are a difference, and add up to the run's. An hour with no events may have no row.
-  pub totals: store.Table<(Text, Text, Int), Private<List<Counts>>> = store.Table(),
+  pub totals: store.Table<HourKey, Private<List<Counts>>> = store.Table(),
+
+  // The same for each destination, in the order of the run's routes, if the run counts them.
+  pub tallies: store.Table<HourKey, Private<List<Tally>>> = store.Table(),
 }
 
 pub State is store.Tables
 
 pub const database = saved_state.Database<State>.new()
 
-// Saves a run that has had traffic, along with its totals for the hour that its clock is in.
-pub fn State.save_run(edit self, viewer: Viewer, id: Str, run: Run) {
+// Saves a run that has had traffic, along with its counts for the hour that its clock is in.
+pub fn State.save_run(edit self, viewer: Viewer, id: Str, run: Run, tallies: List<Tally>) {
   planner = viewer.planner()
   @runs.put((planner, id), Private(planner, run))
   @totals.put((planner, id, run.hour()), Private(planner, run.switch.totals()))
+  if run.counts_destinations {
+    @tallies.put((planner, id, run.hour()), Private(planner, tallies))
+  }
 }
 
 // A run can have too many calls for one change, so they're left to `sweep_calls`.
 pub fn State.remove_run(edit self, key: RunKey, now: Moment) {
   // A new table has to be listed here.
-  State { networks: _, runs: _, routes: _, loads: _, calls: _, discarded: _, totals: _ } = self
+  State {
+    networks: _,
+    runs: _,
+    routes: _,
+    loads: _,
+    calls: _,
+    discarded: _,
+    totals: _,
+    tallies: _,
+  } = self
+
   @runs.remove(key)
   @routes.remove(key)
   @loads.remove(key)
   _ = @totals.remove_range(:under(key))
+  _ = @tallies.remove_range(:under(key))
   if @calls.count_under(key) > 0 { @discarded.put(key, Discarded { next_sweep: now }) }
 }
 
@@ -102,7 +123,7 @@ pub State is saved_state.Stored {
 
   fn rules(before: State, after: State, edit tx: Tx) {
     // A new table won't compile until it's listed here.
-    State { networks, runs, routes, loads, calls, discarded, totals } = after
+    State { networks, runs, routes, loads, calls, discarded, totals, tallies } = after
     planner = copy tx.user_id
 
     only_own_rows = networks.all_changes(before.networks, (key, _, _) => key.0 == planner)
@@ -112,6 +133,7 @@ pub State is saved_state.Stored {
       and calls.all_changes(before.calls, (key, _, _) => key.0 == planner)
       and discarded.all_changes(before.discarded, (key, _, _) => key.0 == planner)
       and totals.all_changes(before.totals, (key, _, _) => key.0 == planner)
+      and tallies.all_changes(before.tallies, (key, _, _) => key.0 == planner)
     kept_own_rows = tx.keeps_rule("a planner can change only their own rows", only_own_rows)
     proved require kept_own_rows
 
@@ -147,7 +169,9 @@ pub State is saved_state.Stored {
     kept_past_hours = tx.keeps_rule("an hour that's over never changes", past_hours_stay)
     proved require kept_past_hours
 
-    tx.guard_rule("a run's counts only rise", after.counts_rise(before, viewer))
+    counts_rise = rise(totals, before.totals, viewer, Counts.follows)
+      and rise(tallies, before.tallies, viewer, Tally.follows)
+    tx.guard_rule("a run's counts only rise", counts_rise)
 
     changed_runs = after.runs_changed_since(before)
     calls_match = changed_runs.all(id => after.calls_match_busy(viewer, id))
@@ -155,6 +179,11 @@ pub State is saved_state.Stored {
 
     hours_add_up = changed_runs.all(id => after.hours_add_up(viewer, id))
     tx.guard_rule("a run's hours add up to its totals", hours_add_up)
+
+    destinations_add_up = changed_runs.all(id => after.has_each_hours_tallies(viewer, id))
+      and totals.all_changes(before.totals, (key, _, _) => after.tallies_add_up(viewer, key))
+      and tallies.all_changes(before.tallies, (key, _, _) => after.tallies_add_up(viewer, key))
+    tx.guard_rule("an hour's figures by destination add up to those by group", destinations_add_up)
 
     tx.guard_rule(
       "a planner has at most 100 networks",
@@ -173,10 +202,10 @@ pub State is saved_state.Stored {
 // No finished hour is written, no stored hour is removed before its run is, and no hour is
 // reopened.
 fn State.keeps_past_hours(self, before: State, viewer: Viewer) -> Bool {
-  rows_stay = @totals.all_changes(before.totals, ((planner, id, hour), _, new_totals) => {
-    was = viewer.read(before.runs.get((planner, id))) else return true
-    not @runs.has((planner, id)) or (new_totals is not none and hour >= was.first_open_hour())
-  })
+  rows_stay = @totals.all_changes(
+    before.totals,
+    (key, _, row) => @may_write(before, viewer, key, row),
+  ) and @tallies.all_changes(before.tallies, (key, _, row) => @may_write(before, viewer, key, row))
 
   rows_stay and @runs.all_changes(before.runs, (_, old_run, new_run) => {
     was = viewer.read(old_run) else return true
@@ -185,27 +214,40 @@ fn State.keeps_past_hours(self, before: State, viewer: Viewer) -> Bool {
   })
 }
 
+fn State.may_write<T>(self, before: State, viewer: Viewer, key: HourKey, row: T?) -> Bool {
+  (planner, id, hour) = key
+  was = viewer.read(before.runs.get((planner, id))) else return true
+  not @runs.has((planner, id)) or (row is not none and hour >= was.first_open_hour())
+}
+
 // An hour's figures are the difference from the row before it, so this keeps them from being
 // negative.
-fn State.counts_rise(self, before: State, viewer: Viewer) -> Bool {
-  @totals.all_changes(before.totals, (key, old_totals, new_totals) => {
-    now = viewer.read(new_totals) else return true
-    previous = @totals.all().under((key.0, key.1)).before(key).reversed().limit(1).values()
-    follows(now, viewer.read(old_totals)) and follows(now, viewer.read(previous.first()))
+fn rise<T: Copy + Owned + Equal>(
+  hours: store.Table<HourKey, Private<List<T>>>,
+  before: store.Table<HourKey, Private<List<T>>>,
+  viewer: Viewer,
+  follows: fn(T, T) -> Bool,
+) -> Bool {
+  hours.all_changes(before, (key, old_row, new_row) => {
+    now = viewer.read(new_row) else return true
+    previous = hours.all().under((key.0, key.1)).before(key).reversed().limit(1).values()
+    each_follows(now, viewer.read(old_row), follows)
+      and each_follows(now, viewer.read(previous.first()), follows)
   })
 }
 
-fn follows(totals: [Counts], earlier: List<Counts>?) -> Bool {
+fn each_follows<T>(now: [T], earlier: List<T>?, follows: fn(T, T) -> Bool) -> Bool {
   was = earlier else return true
-  totals.size == was.size and every i, counts in totals { counts.follows(was[i]) }
+  now.size == was.size and every i, counts in now { follows(counts, was[i]) }
 }
 
-// Returns the id of each run whose own row, calls or totals differ.
+// Returns the id of each run whose own row, calls or hours differ.
 fn State.runs_changed_since(self, before: State) -> Set<Text> {
   var ids = Set<Text>()
   _ = @runs.all_changes(before.runs, (key, _, _) => note(edit ids, key.1))
   _ = @calls.all_changes(before.calls, (key, _, _) => note(edit ids, key.1))
   _ = @totals.all_changes(before.totals, (key, _, _) => note(edit ids, key.1))
+  _ = @tallies.all_changes(before.tallies, (key, _, _) => note(edit ids, key.1))
   ids
 }
 
@@ -236,4 +278,16 @@ fn State.hours_add_up(self, viewer: Viewer, id: Str) -> Bool {
   } else {
     run.switch.arrivals == 0 and run.clock_ms == 0
   }
+}
+
+// A run has tallies for all of its stored hours, or for none.
+fn State.has_each_hours_tallies(self, viewer: Viewer, id: Str) -> Bool {
+  key = viewer.key(id)
+  is_counted = viewer.read(@runs.get(key))?.counts_destinations == true
+  @tallies.count_under(key) == if is_counted { @totals.count_under(key) } else { 0 }
+}
+
+fn State.tallies_add_up(self, viewer: Viewer, key: HourKey) -> Bool {
+  tallies = viewer.read(@tallies.get(key)) else return true
+  viewer.read(@totals.get(key)) is some(totals) and tally.add_up(tallies, totals)
 }

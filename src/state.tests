@@ -18,11 +18,18 @@ fn add_network(edit state: State, planner: Str, number: Int) {
 fn run_with(calls: Size) -> Run {
   var switch = Switch(york.groups)
   for _ in 0..calls { _ = switch.offer(Route { groups: [0] }) }
-  Run { network: "0", created_at: Moment.epoch(), switch }
+  Run { network: "0", created_at: Moment.epoch(), switch, counts_destinations: true }
+}
+
+// All of its calls are to the first of two destinations.
+fn tallies_of(run: Run) -> List<Tally> {
+  Counts { first_choice_carried, blocked, .. } = run.switch.totals()[0]
+  [Tally { first_choice_carried, blocked }, Tally {}]
 }
 
 fn save(edit state: State, planner: Str, id: Str, run: Run) {
-  state.save_run(access.writer_for(saved_state.fake_tx(planner, Moment.epoch())), id, run)
+  viewer = access.writer_for(saved_state.fake_tx(planner, Moment.epoch()))
+  state.save_run(viewer, id, run, tallies_of(run))
 }
 
 fn add_run(edit state: State, planner: Str, id: Str) {
@@ -76,6 +83,8 @@ test "a planner can change only their own runs" {
   expect not is_allowed("bo", state => state.loads.put(("ann", "run"), load_with(0)))
   expect not is_allowed("bo", state => state.loads.remove(("ann", "seeded")))
   expect not is_allowed("bo", state => state.totals.remove(("ann", "run", 0)))
+  expect broken_by(anns_state(), "bo", state => state.tallies.remove(("ann", "run", 0)))
+    == "a planner can change only their own rows"
 }
 
 test "a run takes one load, before any events" {
@@ -118,6 +127,7 @@ test "each busy circuit is held by one call" {
   expect not is_allowed("ann", state => {
     state.runs.remove(run)
     state.totals.remove(("ann", "run", 0))
+    state.tallies.remove(("ann", "run", 0))
   })
 }
 
@@ -154,6 +164,9 @@ test "an hour that's over never changes" {
   no_calls = Private("ann", run_with(0).switch.totals())
   expect broken_by(played, "ann", state => state.totals.put(("ann", id, hour), no_calls)) == rule
   expect broken_by(played, "ann", state => state.totals.remove(("ann", id, 0))) == rule
+  moved = Private("ann", tallies_of(run_with(1)).reversed())
+  expect broken_by(played, "ann", state => state.tallies.put(("ann", id, hour), moved)) == rule
+  expect broken_by(played, "ann", state => state.tallies.remove(("ann", id, 0))) == rule
   expect broken_by(played, "ann", state => state.remove_run(("ann", id), Moment.epoch())) is none
 
   // Nor can it be opened again.
@@ -171,6 +184,37 @@ test "a run's counts only rise" {
       play_hour(edit state, 1, calls_so_far)
     }) == broken
   }
+}
+
+test "a call can't be moved to another destination" {
+  moved = Private("ann", tallies_of(run_with(1)).reversed())
+  expect broken_by(anns_state(), "ann", state => state.tallies.put(("ann", "run", 0), moved))
+    == "a run's counts only rise"
+}
+
+test "an hour's figures by destination add up to those by group" {
+  hour: HourKey = ("ann", "run", 0)
+  rule = "an hour's figures by destination add up to those by group"
+  extra =
+    each(Tally { first_choice_carried: 1 }, Tally { overflow_carried: 1 }, Tally { blocked: 1 })
+  too_many = Private<List<Tally>>("ann", [Tally { first_choice_carried: 1 }, extra])
+  expect broken_by(anns_state(), "ann", state => state.tallies.put(hour, too_many)) == rule
+
+  // A new hour is saved without them.
+  expect broken_by(anns_state(), "ann", state => {
+    save(edit state, "ann", "run", Run { ..run_with(1), clock_ms: hour_ms })
+    state.tallies.remove(("ann", "run", 1))
+  }) == rule
+
+  // The groups count a call that no destination does.
+  expect broken_by(anns_state(), "ann", state => {
+    save(edit state, "ann", "run", run_with(2))
+    state.calls.put(("ann", "run", "second"), Call { group: 0 })
+    state.tallies.put(hour, Private("ann", tallies_of(run_with(1))))
+  }) == rule
+
+  uncounted = Private("ann", Run { ..run_with(1), counts_destinations: false })
+  expect broken_by(anns_state(), "ann", state => state.runs.put(("ann", "run"), uncounted)) == rule
 }
 
 test "a planner has at most 100 networks" {
@@ -195,4 +239,5 @@ test "a removed planner's rows are deleted, and nobody else's are" {
   expect state.routes.all().keys() == [("bo", "a"), ("bo", "b")]
   expect state.calls.all().keys() == [("bo", "a", "first"), ("bo", "b", "first")]
   expect state.totals.all().keys() == [("bo", "a", 0), ("bo", "b", 0)]
+  expect state.tallies.all().keys() == [("bo", "a", 0), ("bo", "b", 0)]
 }
