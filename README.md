@@ -77,6 +77,7 @@ first, at each demand's first rate. They aren't counted, but their calls keep th
 | `POST /runs/:id/replays` | Play a seeded run again as a new one, with the `circuits` and `reserved` that you give by group name changed together |
 | `GET /runs/:id/board` † | A server-sent `changed` event at once, and whenever the run changes. At each, a wall board reads `GET /runs/:id` |
 | `GET /runs/:id/hours.csv` | A row for each hour and group |
+| `GET /runs/:id/destinations.csv` | A row for each hour and destination. A run that had traffic before this route existed gets 409 `no_destination_figures`, but its new replays have them |
 
 To retry a write safely, send it with a unique `Idempotency-Key` header. A retry within a day gets the
 first reply, or 409 `already_done` if that wasn't kept. A planner and their generators share 100,000
@@ -86,7 +87,9 @@ An error has a code in `error`, a `message`, and the `field` at fault if there i
 
 In the figures, `first_choice_*` and `overflow_*` count the calls that tried a group and those that it
 carried, and `carried` is both kinds. `blocked` counts the group's first-choice calls that no group
-carried, and `blocking` is their share of `first_choice_offered`, or blank if that's 0.
+carried, and `blocking` is their share of `first_choice_offered`, or blank if that's 0. A group can
+hide a small destination's losses, so `destinations.csv` has each one's `offered` calls, how many were
+carried on its first choice or as overflow, and how many were `blocked`.
 
 A planner may keep 100 networks and 100 runs. A network has up to 200 groups, 100,000 circuits in all
 and 1,000 destinations, each with up to 20 alternates. A run covers up to 744 hours, a batch has up to

@@ -1,8 +1,8 @@
 import server/scenarios
 import ./run { hour_ms }
 import ./scenes {
-  arrival_of, destinations_of, hours_of, new_run, north, planner, post_events, release_of, town,
-  with_server,
+  arrival_of, destinations_of, hours_of, new_run, north, planner, played_town, post_events,
+  release_of, replayed, town, with_server,
 }
 
 with scenarios
@@ -98,6 +98,32 @@ test "each posted call counts for its own destination, and a refused batch for n
       "2,leeds,0,0,0,0,",
       "2,hull,1,1,0,0,0.000000",
     ]
+  })
+}
+
+test "a load's calls count for their own destinations, whatever becomes of the network" {
+  with_server(() => {
+    ann = planner("ann")
+    run = played_town(ann)
+    changed = if each(true, false) {
+      ann.put("/networks/town", north)
+    } else {
+      ann.delete("/networks/town")
+    }
+
+    expect changed.status() == 204
+    expect hours_of(ann, run)[1..].filter_map(row => row.split(',').get(9)?.to_int())
+      == [17, 3, 161, 28]
+    for path in [run, replayed(ann, run, "\{}")] {
+      expect destinations_of(ann, path)[1..] == [
+        "0,york,395,332,50,13,0.032911",
+        "0,leeds,359,356,0,3,0.008357",
+        "0,hull,20,16,0,4,0.200000",
+        "1,york,657,381,133,143,0.217656",
+        "1,leeds,391,363,0,28,0.071611",
+        "1,hull,35,17,0,18,0.514286",
+      ]
+    }
   })
 }
 

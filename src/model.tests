@@ -100,7 +100,7 @@ const shown_counts: List<Text> = [
   "first_choice_offered", "first_choice_carried", "overflow_offered", "overflow_carried", "blocked",
 ]
 
-// Compares all that a board and a download show.
+// Compares all that a board and the downloads show.
 fn expect_same(model: Model, client: TestClient, run: Str) {
   shown = client.get(run)
   expect shown.int_at("run.clock_ms") == model.clock_ms
@@ -116,6 +116,7 @@ fn expect_same(model: Model, client: TestClient, run: Str) {
   }
 
   expect hours_of(client, run)[1..] == model.csv_rows()
+  expect destinations_of(client, run)[1..] == model.destination_rows()
 }
 
 // ## Generated networks
@@ -203,7 +204,6 @@ test "posted events agree with the model" (plan: Plan, batches: Batches) {
         expect reply.json_at("results") == "[" + answers.filter_map(it => it).join(",") + "]"
         model = next
         expect_same(model, ann, run)
-        expect destinations_of(ann, run)[1..] == model.destination_rows()
       }
     }
   })

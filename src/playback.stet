@@ -14,9 +14,10 @@ import ./access { Viewer, planner_or_generator }
 import ./load { Load }
 import ./network { Route, invalid }
 import ./run { Run, has_traffic }
-import ./simulation { Simulation }
+import ./simulation { Routing, Simulation, goes_to }
 import ./state { State, database }
 import ./switch { Switch }
+import ./tally { Tally }
 
 pub fn add_routes(edit router: http.Router<Text>) {
   router.with(
@@ -57,7 +58,7 @@ fn post_load(caller: SignedIn<Text>, request: Request, id: Str, load: Load) -> R
   database.write(request, caller, (state, tx) => {
     viewer = access.writer_for(tx)
     var run = viewer.open(state.runs.get(viewer.key(id)))
-    _ = routes_of(load, viewer.open(state.routes.get(viewer.key(id))))
+    _ = routings_of(load, viewer.open(state.routes.get(viewer.key(id))))
     run.begin_load(load.seed, load.hours(), load.warm_up_hours)
     state.runs.put(viewer.key(id), Private(tx.user_id, run))
     queue(edit state, edit tx, id, load)
@@ -76,22 +77,22 @@ pub fn queue(edit state: State, edit tx: Tx, id: Str, load: Load) {
   Playbacks {}.add(edit tx, planner, Playback { planner, run: id })
 }
 
-// Returns the route for each of the load's demands.
-fn routes_of(load: Load, routes: Map<Text, Route>) -> List<Route> {
+// Returns the routing for each of the load's demands.
+fn routings_of(load: Load, routes: Map<Text, Route>) -> List<Routing> {
   claim succeeds == load.demands.all(demand => routes.has(demand.destination))
   claim if succeeds { serves_each_demand(result, load, routes) }
 
-  var found = List<Route>()
+  var found = List<Routing>()
   for i, demand in load.demands {
-    route = routes.get(demand.destination)
+    destination = routes.position(demand.destination)
       else fail invalid("demands[{i}].destination", "isn't in the network")
-    found.push(route)
+    found.push(Routing { destination, route: routes.value_at(destination) })
   }
 
   found
 }
 
-data Inputs { run: Run, load: Load, routes: List<Route> }
+data Inputs { run: Run, load: Load, destinations: List<Text>, routings: List<Routing> }
 
 // Returns none if the run has been deleted.
 fn inputs_of(state: State, viewer: Viewer, id: Str) -> Inputs? {
@@ -100,41 +101,49 @@ fn inputs_of(state: State, viewer: Viewer, id: Str) -> Inputs? {
     viewer.read(state.runs.row(viewer.key(id))) == inputs.run
       and viewer.read(state.loads.row(viewer.key(id))) == inputs.load
       and viewer.read(state.routes.row(viewer.key(id))) is some(routes)
-      and serves_each_demand(inputs.routes, inputs.load, routes)
+      and inputs.destinations == routes.keys()
+      and serves_each_demand(inputs.routings, inputs.load, routes)
   }
 
   key = viewer.key(id)
   run = try viewer.read(state.runs.get(key))
   load = viewer.open(state.loads.get(key))
-  Inputs { run, load, routes: routes_of(load, viewer.open(state.routes.get(key))) }
+  routes = viewer.open(state.routes.get(key))
+  Inputs { run, load, destinations: routes.keys(), routings: routings_of(load, routes) }
 }
 
 // The calls in progress aren't saved. After a restart, playing the warm-up and the saved hours
 // again from the seed brings them back.
 fn play(operator: Operator, playback: Playback) {
   // Every hour is played with those inputs, on the run's own groups.
-  claim before Simulation.after_hour(simulation, load, routes, _) {
+  claim before Simulation.after_hour(simulation, load, routings, _) {
     last inputs_of(_, _, playback.run) returned some(inputs)
       and load == inputs.load
-      and routes == inputs.routes
+      and routings == inputs.routings
       and simulation.switch.groups() == inputs.run.switch.groups()
   }
 
-  // What's saved for an hour counts each of the load's calls up to then once, and none of its
-  // warm-up's.
-  claim before save_hour(_, _, hour, switch) {
+  // What's saved for an hour counts each of the load's calls up to then once, for its own
+  // destination, and none of its warm-up's.
+  claim before save_hour(_, _, hour, switch, tallies) {
     last inputs_of(_, _, playback.run) returned some(inputs)
       and switch.arrivals == calls_before(inputs.load, hour + 1)
+      and tallies.size == inputs.destinations.size
+      and every i, tally in tallies {
+        tally.offered() == calls_to(i, inputs.load, inputs.routings, hour + 1)
+      }
   }
 
   viewer = access.viewer_for_job(operator, playback.planner)
-  Inputs { run, load, routes } = inputs_of(database.state(), viewer, playback.run) else return
-  var simulation = Simulation(run.switch.groups())
+  Inputs { run, load, destinations, routings } =
+    inputs_of(database.state(), viewer, playback.run) else return
+  var simulation = Simulation(run.switch.groups(), destinations.size)
   for hour in 0..load.warm_up_hours {
     invariant simulation.switch.groups() == run.switch.groups()
+    invariant simulation.tallies.size == destinations.size
 
     simulation =
-      cores.compute(() => simulation.after_hour(load, routes, hour)) else fail interrupted()
+      cores.compute(() => simulation.after_hour(load, routings, hour)) else fail interrupted()
 
     // A warm-up saves nothing, so it wouldn't otherwise notice that its run has been deleted.
     if not database.state().runs.has(viewer.key(playback.run)) { return }
@@ -143,20 +152,30 @@ fn play(operator: Operator, playback: Playback) {
   simulation.end_warm_up()
   for hour in 0..load.hours() {
     invariant simulation.switch.groups() == run.switch.groups()
+    invariant simulation.tallies.size == destinations.size
     invariant simulation.switch.arrivals == calls_before(load, hour)
-
-    simulation = cores.compute(() => simulation.after_hour(load, routes, load.warm_up_hours + hour))
-      else fail interrupted()
-    if not run.has_played(hour) and not save_hour(operator, playback, hour, simulation.switch) {
-      return
+    invariant every i, tally in simulation.tallies {
+      tally.offered() == calls_to(i, load, routings, hour)
     }
+
+    simulation = cores.compute(
+      () => simulation.after_hour(load, routings, load.warm_up_hours + hour)
+    ) else fail interrupted()
+    if run.has_played(hour) { continue }
+    if not save_hour(operator, playback, hour, simulation.switch, simulation.tallies) { return }
   }
 }
 
 fn interrupted() -> error.Error { error.unavailable("the playback was interrupted") }
 
 // Returns false if the run has been deleted.
-fn save_hour(operator: Operator, playback: Playback, hour: Size, switch: Switch) -> Bool {
+fn save_hour(
+  operator: Operator,
+  playback: Playback,
+  hour: Size,
+  switch: Switch,
+  tallies: List<Tally>,
+) -> Bool {
   database.change(rules.no_caller(), (state, tx) => {
     tx.act_for(operator, playback.planner)
     viewer = access.writer_for(tx)
@@ -165,7 +184,7 @@ fn save_hour(operator: Operator, playback: Playback, hour: Size, switch: Switch)
     // An earlier try's save can land after this try has begun.
     if not run.has_played(hour) {
       run.end_hour(hour, switch)
-      state.save_run(viewer, playback.run, run, [])
+      state.save_run(viewer, playback.run, run, tallies)
     }
 
     true
@@ -174,13 +193,23 @@ fn save_hour(operator: Operator, playback: Playback, hour: Size, switch: Switch)
 
 // ## The terms of the claims
 
-spec fn serves_each_demand(found: [Route], load: Load, routes: Map<Text, Route>) -> Bool {
-  found.size == load.demands.size
-    and every i, demand in load.demands { routes.get(demand.destination) == found[i] }
+spec fn serves_each_demand(found: [Routing], load: Load, routes: Map<Text, Route>) -> Bool {
+  found.size == load.demands.size and every i, demand in load.demands {
+    routes.get(demand.destination) == found[i].route
+      and routes.position(demand.destination) == found[i].destination
+  }
 }
 
 // The calls that arrive after the warm-up, and before this counted hour.
 spec fn calls_before(load: Load, hour: Int) -> Int {
   if hour <= 0 or hour > load.hours() { return 0 }
   calls_before(load, hour - 1) + load.arrivals_in(load.warm_up_hours + hour - 1).size
+}
+
+// Those of them that are to the destination at this position.
+spec fn calls_to(destination: Int, load: Load, routings: [Routing], hour: Int) -> Int {
+  if hour <= 0 or hour > load.hours() { return 0 }
+  arrivals = load.arrivals_in(load.warm_up_hours + hour - 1)
+  calls_to(destination, load, routings, hour - 1)
+    + arrivals.count(arrival => goes_to(arrival, routings, destination))
 }

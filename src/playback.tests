@@ -1,8 +1,8 @@
 import tasks
 import server/scenarios { TestClient, kill, set_disk_fault, start, wait }
 import ./scenes {
-  arrival_of, await_finish, hours_of, new_generator, new_run, new_run_on_one, north, planner,
-  post_events, release_of, rush_hour, with_server,
+  arrival_of, await_finish, destinations_of, hours_of, new_generator, new_run, new_run_on_one,
+  north, planner, post_events, release_of, rush_hour, with_server,
 }
 
 with scenarios
@@ -17,6 +17,10 @@ fn loaded_run(client: TestClient) -> Text {
 fn final_hours(client: TestClient, run: Str) -> List<Text> {
   await_finish(client, run)
   hours_of(client, run)
+}
+
+fn final_figures(client: TestClient, run: Str) -> List<Text> {
+  final_hours(client, run) + destinations_of(client, run)
 }
 
 test "a generator's load is played in the background, and shown on the board" {
@@ -104,12 +108,12 @@ fn half_played(client: TestClient) -> Text {
 test "a load that's killed halfway ends with the same figures" {
   with_server(() => {
     ann = planner("ann")
-    undisturbed = final_hours(ann, loaded_run(ann))
+    undisturbed = final_figures(ann, loaded_run(ann))
     run = half_played(ann)
     kill()
     set_disk_fault(:ok)
     start([])
-    expect final_hours(ann, run) == undisturbed
+    expect final_figures(ann, run) == undisturbed
   })
 }
 
@@ -119,7 +123,9 @@ test "deleting a run or its planner stops the load" {
     run = half_played(ann)
     expect ann.delete(if each(true, false) { run } else { "/me" }).status() == 204
     wait(2m)
-    for table in ["runs", "totals", "loads"] { expect scenarios.stored_rows(table).is_empty() }
+    for table in ["runs", "totals", "tallies", "loads"] {
+      expect scenarios.stored_rows(table).is_empty()
+    }
   })
 }
 
@@ -127,7 +133,7 @@ test "whatever fails, a load is played once, and to its end" {
   set_time_limit(2m)
   with_server(() => {
     ann = planner("ann")
-    undisturbed = final_hours(ann, loaded_run(ann))
+    undisturbed = final_figures(ann, loaded_run(ann))
     (run, retrying) = (new_run(ann), ann.with_header("idempotency-key", "load"))
     first = simulate(() => {
       reply = retrying.post("{run}/load", rush_hour)
@@ -139,7 +145,7 @@ test "whatever fails, a load is played once, and to its end" {
       expect retrying.post("{run}/load", rush_hour).status() == 202
     }
 
-    expect final_hours(ann, run) == undisturbed
+    expect final_figures(ann, run) == undisturbed
   })
 }
 
@@ -260,7 +266,7 @@ test "a load that's killed before it has counted an hour, and again later, ends 
     kill()
     set_disk_fault(:ok)
     start([])
-    expect final_hours(ann, run) == hours_of(ann, undisturbed)
+    expect final_figures(ann, run) == final_figures(ann, undisturbed)
     expect ann.get(run).json_at("groups") == ann.get(undisturbed).json_at("groups")
   })
 }

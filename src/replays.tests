@@ -1,6 +1,6 @@
 import server/scenarios { TestClient }
 import ./scenes {
-  await_finish, hours_of, new_run, planner, played_town, replayed, rush_hour, with_server,
+  await_finish, calls_to, hours_of, new_run, planner, played_town, replayed, rush_hour, with_server,
 }
 
 with scenarios
@@ -68,6 +68,9 @@ test "a replay may change a group's circuits, and keeps its reservation" {
     ) == [20, 0, 46, 3]
     expect offered(ann, replay) == offered(ann, run)
     expect ann.get(run).int_at("groups.1.circuits") == 30
+    expect calls_to(ann, replay, "york", [0, 1]) == (1_052, 9)
+    expect calls_to(ann, replayed(ann, run, `{"circuits":{"tandem":45}}`), "york", [0, 1])
+      == (1_052, 11)
   })
 }
 

@@ -58,11 +58,12 @@ pub fn Run.begin_load(edit self, seed: Int, hours: Size, warm_up_hours: Size) {
   // A load starts at time 0, on a run that has had no calls and no other load.
   claim succeeds == (old @load is none and old @switch.arrivals == 0 and old @clock_ms == 0)
   claim if succeeds {
-    @load == Progress { seed, hours, hours_played: 0, warm_up_hours }
+    @load == Progress { seed, hours, hours_played: 0, warm_up_hours } and @counts_destinations
   }
 
   if @load is not none or @switch.arrivals > 0 or @clock_ms > 0 { fail has_traffic() }
   @load = Progress { seed, hours, warm_up_hours }
+  @counts_destinations = true
 }
 
 pub fn has_traffic() -> error.Error {

@@ -68,6 +68,20 @@ pub fn destinations_of(client: TestClient, run: Str) -> List<Text> {
   csv_lines(client, "{run}/destinations.csv")
 }
 
+// Returns a destination's offered and blocked calls in these hours, from the CSV.
+pub fn calls_to(client: TestClient, run: Str, destination: Str, hours: [Int]) -> (Int, Int) {
+  var offered = 0, blocked = 0
+  for row in destinations_of(client, run)[1..] {
+    cells = row.split(',').list()
+    if cells[1] == destination and hours.any(hour => cells[0] == "{hour}") {
+      offered += cells[2].to_int() else panic("it's a count")
+      blocked += cells[5].to_int() else panic("it's a count")
+    }
+  }
+
+  (offered, blocked)
+}
+
 // Returns the lines of a CSV, without its byte-order mark or any quotes.
 fn csv_lines(client: TestClient, path: Str) -> List<Text> {
   reply = client.get(path)

@@ -3,16 +3,23 @@ import ./load { Arrival, Load }
 import ./network { Group, Route }
 import ./run { hour_ms }
 import ./switch { Counts, Switch }
+import ./tally { Tally, counts_once }
+
+// Where one demand's calls go. `destination` is a position in the network's list.
+pub data Routing { destination: Size, route: Route }
 
 // A call in progress, and the position of the group that carries it.
 data Held { ends_ms: Int, group: Size }
 
 pub type Simulation {
   pub readonly switch: Switch,
+  pub readonly tallies: List<Tally>,  // for each destination
   held: Heap<Held> = Heap(),
   pub readonly offered: ProofOnly<List<Arrival>> = proof_only([]),  // every counted call, in order
 }
   claim @switch.arrivals == @offered.size
+  claim @switch.arrivals
+    == @tallies.sum(tally => tally.first_choice_carried + tally.overflow_carried + tally.blocked)
 
   // Each busy circuit is held by one call in progress, and each of those calls holds one circuit.
   claim every i, trunk in @switch.trunks {
@@ -22,25 +29,33 @@ pub type Simulation {
   claim every call in @held.items() { call.group < @switch.trunks.size }
   claim is_heap(@held.items(), ends_sooner)
 
-pub fn Simulation.new(groups: [Group]) -> Simulation {
+pub fn Simulation.new(groups: [Group], destinations: Size) -> Simulation {
   claim result.offered.size == 0 and result.switch.groups() == groups
+  claim result.tallies.size == destinations and every tally in result.tallies { tally == Tally {} }
 
-  Simulation { switch: Switch(groups) }
+  Simulation { switch: Switch(groups), tallies: List.filled(destinations, Tally {}) }
 }
 
 // Returns the simulation as it is in the last millisecond of `hour`, which has to be its next one.
-// `routes` has a route for each of the load's demands.
-pub fn Simulation.after_hour(take self, load: Load, routes: [Route], hour: Size) -> Simulation {
+// `routings` has one for each of the load's demands.
+pub fn Simulation.after_hour(take self, load: Load, routings: [Routing], hour: Size) -> Simulation {
   // The calls that are offered depend on the load and the hour alone, whatever the groups are.
   claim result.offered == old @offered + load.arrivals_in(hour)
   claim result.switch.groups() == (old @switch).groups()
   claim every i, trunk in result.switch.trunks {
     trunk.counts.first_choice_offered
       == (old @switch.trunks)[i].counts.first_choice_offered
-        + load.arrivals_in(hour).count(arrival => chooses_first(arrival, routes, i))
+        + load.arrivals_in(hour).count(arrival => chooses_first(arrival, routings, i))
   }
 
-  claim before Simulation.offer(_, _, given) { given == routes }
+  // Each is counted once, for its own destination.
+  claim result.tallies.size == (old @tallies).size and every i, tally in result.tallies {
+    tally.offered()
+      == (old @tallies)[i].offered()
+        + load.arrivals_in(hour).count(arrival => goes_to(arrival, routings, i))
+  }
+
+  claim before Simulation.offer(_, _, given) { given == routings }
   claim every call in result.held.items() { call.ends_ms >= (hour + 1) * hour_ms }
 
   arrivals = load.arrivals_in(hour)
@@ -51,10 +66,16 @@ pub fn Simulation.after_hour(take self, load: Load, routes: [Route], hour: Size)
       trunk.group == (old @switch.trunks)[i].group
         and trunk.counts.first_choice_offered
           == (old @switch.trunks)[i].counts.first_choice_offered
-            + arrivals[..done].count(earlier => chooses_first(earlier, routes, i))
+            + arrivals[..done].count(earlier => chooses_first(earlier, routings, i))
     }
 
-    @offer(arrival, routes)
+    invariant @tallies.size == (old @tallies).size and every i, tally in @tallies {
+      tally.offered()
+        == (old @tallies)[i].offered()
+          + arrivals[..done].count(earlier => goes_to(earlier, routings, i))
+    }
+
+    @offer(arrival, routings)
   }
 
   @release_through((hour + 1) * hour_ms - 1)
@@ -65,17 +86,19 @@ pub fn Simulation.after_hour(take self, load: Load, routes: [Route], hour: Size)
 pub fn Simulation.end_warm_up(edit self) {
   claim @offered.size == 0 and @switch.groups() == (old @switch).groups()
   claim every trunk in @switch.trunks { trunk.counts == Counts {} }
+  claim @tallies.size == (old @tallies).size and every tally in @tallies { tally == Tally {} }
   claim identical(@held, old @held)
 
   @switch.clear_counts()
+  @tallies.fill(Tally {})
   @offered = proof_only([])
 }
 
-fn Simulation.offer(edit self, arrival: Arrival, routes: [Route]) {
+fn Simulation.offer(edit self, arrival: Arrival, routings: [Routing]) {
   // The call is offered on its own demand's route. The circuits that it finds busy are those of the
   // calls that end in a later millisecond.
   claim before Switch.offer(switch, route) {
-    route == routes[arrival.demand] and every i, trunk in switch.trunks {
+    route == routings[arrival.demand].route and every i, trunk in switch.trunks {
       trunk.busy == lasting_past(old @held, arrival.at_ms).count(call => call.group == i)
     }
   }
@@ -88,9 +111,23 @@ fn Simulation.offer(edit self, arrival: Arrival, routes: [Route]) {
         + if carrier is some(group) { [Held { ends_ms: arrival.ends_ms, group }] } else { [] },
     )
 
+  // It's counted for its own destination, under what became of it, and for no other.
+  claim last Switch.offer(_, route) returned carrier
+    and @tallies.size == (old @tallies).size
+    and every i, tally in @tallies {
+      if i == routings[arrival.demand].destination {
+        counts_once((old @tallies)[i], tally, route, carrier)
+      } else {
+        tally == (old @tallies)[i]
+      }
+    }
+
   @release_through(arrival.at_ms)
   @offered = proof_only(@offered + [arrival])
-  if @switch.offer(routes[arrival.demand]) is some(group) {
+  routing = routings[arrival.demand]
+  carrier = @switch.offer(routing.route)
+  @tallies[routing.destination].add_call(routing.route, carrier)
+  if carrier is some(group) {
     @held.push(Held { ends_ms: arrival.ends_ms, group }, ends_sooner)
   }
 }
@@ -123,6 +160,10 @@ spec fn lasting_past(calls: Heap<Held>, now_ms: Int) -> [Held] {
   calls.items().filter(call => call.ends_ms > now_ms)
 }
 
-spec fn chooses_first(arrival: Arrival, routes: [Route], group: Int) -> Bool {
-  routes.get(arrival.demand) is some(route) and route.groups[0] == group
+spec fn chooses_first(arrival: Arrival, routings: [Routing], group: Int) -> Bool {
+  routings.get(arrival.demand) is some(routing) and routing.route.groups[0] == group
+}
+
+pub spec fn goes_to(arrival: Arrival, routings: [Routing], destination: Int) -> Bool {
+  routings.get(arrival.demand) is some(routing) and routing.destination == destination
 }

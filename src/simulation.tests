@@ -5,9 +5,17 @@ fn group(circuits: Circuits, reserved: Circuits) -> Group {
   Group { name: "group", circuits, reserved }
 }
 
+// Every demand is for the same destination, whatever its route.
+fn along(routes: [Route]) -> List<Routing> {
+  routes.map(route => Routing { destination: 0, route })
+}
+
 fn played(groups: [Group], load: Load, routes: [Route]) -> Switch {
-  var simulation = Simulation(groups)
-  for hour in 0..load.hours() { simulation = simulation.after_hour(load, routes, hour) }
+  var simulation = Simulation(groups, 1)
+  for hour in 0..load.hours() {
+    simulation = simulation.after_hour(load, along(routes), hour)
+  }
+
   simulation.switch
 }
 
@@ -15,9 +23,9 @@ fn played(groups: [Group], load: Load, routes: [Route]) -> Switch {
 
 // Returns a simulation of one circuit that has been offered calls with these starts and ends.
 fn one_circuit_after(calls: [(Int, Int)]) -> Simulation {
-  var simulation = Simulation([group(1, 0)])
+  var simulation = Simulation([group(1, 0)], 1)
   for (at_ms, ends_ms) in calls {
-    simulation.offer(Arrival { demand: 0, at_ms, ends_ms }, [Route { groups: [0] }])
+    simulation.offer(Arrival { demand: 0, at_ms, ends_ms }, along([Route { groups: [0] }]))
   }
 
   simulation
@@ -35,7 +43,7 @@ test "an hour ends with just the calls that last into the next" {
   demand = Demand { destination: "any", calls_per_hour: [0], mean_hold_seconds: 1 }
   for (ends_ms, busy) in [(3_599_999, 0), (3_600_000, 1)] {
     simulation = one_circuit_after([(0, ends_ms)])
-      .after_hour(Load { seed: 0, demands: [demand] }, [Route { groups: [0] }], 0)
+      .after_hour(Load { seed: 0, demands: [demand] }, along([Route { groups: [0] }]), 0)
     expect simulation.switch.trunks[0].busy == busy
   }
 }
@@ -85,7 +93,7 @@ test "a simulation agrees with a plain list of calls" (seed: Int, shapes: [Shape
   demand = Demand { destination: "any", calls_per_hour: [9, 0, 14], mean_hold_seconds: 1_500 }
   load = Load { seed, demands: [demand, demand, demand] }
 
-  var simulation = Simulation(groups), carried = List<(Int, Int)>(), blocked = [0, 0, 0]
+  var simulation = Simulation(groups, 1), carried = List<(Int, Int)>(), blocked = [0, 0, 0]
   for hour in 0..3 {
     for call in load.arrivals_in(hour) {
       route = routes[call.demand].groups
@@ -97,7 +105,7 @@ test "a simulation agrees with a plain list of calls" (seed: Int, shapes: [Shape
       if carrier is some(at) { carried.push((at, call.ends_ms)) } else { blocked[route[0]] += 1 }
     }
 
-    simulation = simulation.after_hour(load, routes, hour)
+    simulation = simulation.after_hour(load, along(routes), hour)
     for at, trunk in simulation.switch.trunks {
       expect trunk.busy
         == carried.count(((on, ends)) => on == at and ends >= (hour + 1) * 3_600_000)
