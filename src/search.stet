@@ -1,0 +1,82 @@
+// The search for a group's size. It tries the largest, and then halves the gap between a size that
+// misses the target and one that meets it. That ends on two neighbors even where blocking doesn't
+// always fall as circuits are added.
+//
+// The same question has to get the same answer, so don't change which sizes are tried.
+import server/store
+import ./network { Circuits }
+import ./target { Blocking }
+
+// How the run went with this many circuits in the group.
+pub data Trial { circuits: Circuits, meets_target: Bool, worst: Blocking? }
+
+pub type Search {
+  pub readonly smallest: Circuits,
+  pub readonly largest: Circuits,
+  pub readonly missed: Trial? = none,  // the latest trial of each kind
+  pub readonly met: Trial? = none,
+}
+  claim @smallest <= @largest
+  claim if @met is some(met) { met.meets_target and @smallest <= met.circuits <= @largest }
+  claim if @missed is some(missed) {
+    not missed.meets_target
+      and if @met is some(met) {
+        @smallest <= missed.circuits < met.circuits
+      } else {
+        missed.circuits == @largest
+      }
+  }
+
+pub Search is store.Row
+
+pub type Step = try_size(Circuits) | found(Trial) | unreachable(Trial)
+
+pub fn Search.new(smallest: Circuits, largest: Circuits) -> Search {
+  require smallest <= largest
+  claim result.smallest == smallest and result.largest == largest
+  claim result.missed is none and result.met is none
+
+  Search { smallest, largest }
+}
+
+pub fn Search.next(self) -> Step {
+  claim match result {
+    :try_size(circuits) => @smallest <= circuits <= @largest
+
+    // It met the target, and one fewer missed it or is too few.
+    :found(trial) => trial == @met
+      and trial.meets_target
+      and (trial.circuits == @smallest
+        or (@missed is some(fewer)
+          and fewer.circuits == trial.circuits - 1
+          and not fewer.meets_target))
+    :unreachable(trial) =>
+      trial == @missed and trial.circuits == @largest and not trial.meets_target
+  }
+
+  met = @met
+    else return if @missed is some(largest) { :unreachable(largest) } else { :try_size(@largest) }
+  lowest = if @missed is some(missed) { missed.circuits + 1 } else { Int(@smallest) }
+  if lowest == met.circuits { :found(met) } else { :try_size((lowest + met.circuits) / 2) }
+}
+
+pub fn Search.record(edit self, trial: Trial) {
+  require @next() == :try_size(trial.circuits)
+
+  // It only knows what its trials have shown.
+  claim @smallest == old @smallest and @largest == old @largest
+  claim @met == if trial.meets_target { some(trial) } else { old @met }
+  claim @missed == if trial.meets_target { old @missed } else { some(trial) }
+
+  // Each trial after the first settles at least half of the sizes that were in doubt, so it ends.
+  claim if old @met is not none { 2 * @sizes_in_doubt() <= (old self).sizes_in_doubt() }
+
+  if trial.meets_target { @met = trial } else { @missed = trial }
+}
+
+// ## The terms of the claims
+
+spec fn Search.sizes_in_doubt(self) -> Int {
+  met = @met else return @largest + 1 - @smallest
+  met.circuits - if @missed is some(missed) { missed.circuits + 1 } else { @smallest }
+}
