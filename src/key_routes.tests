@@ -126,6 +126,8 @@ test "every other signed-in route answers a board's key with 401" {
       post_events(board, run, [arrival_of("a", "york")]),
       board.post("{run}/load", rush_hour),
       board.post("{run}/replays", "\{}"),
+      board.post("{run}/sizings", `{"group":"direct","target":0.5}`),
+      board.get("{run}/sizings"),
       board.post("/runs", `{"network":"north"}`),
       board.delete(run),
       board.get("{run}/hours.csv"),

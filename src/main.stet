@@ -21,6 +21,7 @@ import ./playback
 import ./privacy
 import ./replays
 import ./run_routes
+import ./sizing_routes
 import ./state { database }
 
 // A private row can only be read for its owner, once they or their board have signed in, or in a
@@ -41,6 +42,7 @@ fn add_routes(edit router: http.Router<Text>) {
   events.add_routes(edit router)
   playback.add_routes(edit router)
   replays.add_routes(edit router)
+  sizing_routes.add_routes(edit router)
   figures.add_routes(edit router)
   board.add_routes(edit router)
   router.health("/healthz", () => true)

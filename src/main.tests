@@ -22,6 +22,7 @@ fn set_up_customer(name: Str) -> Customer {
   _ = owner.post("{seeded}/load", rush_hour)
   await_finish(owner, seeded)
   _ = owner.post("{seeded}/replays", `{"reserved":{"direct":1}}`)
+  _ = owner.post("{seeded}/sizings", `{"group":"direct","target":0.9,"destinations":["leeds"]}`)
   generator = new_generator(owner)
   Customer {
     people: [owner, generator, board],
@@ -66,6 +67,7 @@ test "nobody else can tell what traffic Ann's runs have had" {
       // Bo has a call in progress with this id too.
       _ = post_events(ann, posted, [arrival_of("bo 2", "york", 9_000_000)])
       _ = ann.post("{seeded}/load", rush_hour)
+      _ = ann.post("{seeded}/sizings", `{"group":"direct","target":0.5}`)
       ann.post("{seeded}/replays", `{"reserved":{"tandem":0}}`)
     })
   })

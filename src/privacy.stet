@@ -7,7 +7,8 @@ import ./access { Viewer }
 import ./figures
 import ./network_routes
 import ./run_routes
-import ./state { HourKey, RunKey, State }
+import ./sizing_routes
+import ./state { HourKey, RunKey, SizingKey, State }
 
 // The two states have the same rows of this planner's. Everyone else's may be anything.
 spec fn look_alike(a: State, b: State, planner: Str) -> Bool {
@@ -23,6 +24,9 @@ spec fn look_alike(a: State, b: State, planner: Str) -> Bool {
         identical(a.totals.row(key), b.totals.row(key))
           and identical(a.tallies.row(key), b.tallies.row(key))
       }
+    }
+    and every key: SizingKey {
+      if key.0 == planner { identical(a.sizings.row(key), b.sizings.row(key)) }
     }
 }
 
@@ -66,6 +70,16 @@ pub proof fn others_figures_are_hidden(a: State, b: State, viewer: Viewer, id: S
   )
 
   same_keys(a.totals.keys_in(:under(viewer.key(id))), b.totals.keys_in(:under(viewer.key(id))))
+}
+
+pub proof fn others_sizings_are_hidden(a: State, b: State, viewer: Viewer, id: Str) {
+  require look_alike(a, b, viewer.planner())
+  claim identical(
+    outcome(() => sizing_routes.sizings_of(a, viewer, id)),
+    outcome(() => sizing_routes.sizings_of(b, viewer, id)),
+  )
+
+  same_keys(a.sizings.keys_in(:under(viewer.key(id))), b.sizings.keys_in(:under(viewer.key(id))))
 }
 
 proof fn same_keys<K: Key + Ordered>(a: [K], b: [K]) {

@@ -7,6 +7,7 @@ import ./access { Viewer }
 import ./load { Load }
 import ./network { Network, Route }
 import ./run { Run }
+import ./sizing { Sizing }
 import ./switch { Counts }
 import ./tally { Tally }
 
@@ -18,6 +19,9 @@ pub type CallKey = (Text, Text, Text)
 
 // A planner's id, a run's, and one of its hours.
 pub type HourKey = (Text, Text, Int)
+
+// A planner's id, a run's and a sizing's.
+pub type SizingKey = (Text, Text, Text)
 
 // A posted call that's in progress, and the position of the group that carries it.
 pub data Call { group: Size }
@@ -56,6 +60,8 @@ pub type State {
 
   // The same for each destination, in the order of the run's routes, if the run counts them.
   pub tallies: store.Table<HourKey, Private<List<Tally>>> = store.Table(),
+
+  pub sizings: store.Table<SizingKey, Private<Sizing>> = store.Table(),
 }
 
 pub State is store.Tables
@@ -84,6 +90,7 @@ pub fn State.remove_run(edit self, key: RunKey, now: Moment) {
     discarded: _,
     totals: _,
     tallies: _,
+    sizings: _,
   } = self
 
   @runs.remove(key)
@@ -91,6 +98,7 @@ pub fn State.remove_run(edit self, key: RunKey, now: Moment) {
   @loads.remove(key)
   _ = @totals.remove_range(:under(key))
   _ = @tallies.remove_range(:under(key))
+  _ = @sizings.remove_range(:under(key))
   if @calls.count_under(key) > 0 { @discarded.put(key, Discarded { next_sweep: now }) }
 }
 
@@ -123,7 +131,7 @@ pub State is saved_state.Stored {
 
   fn rules(before: State, after: State, edit tx: Tx) {
     // A new table won't compile until it's listed here.
-    State { networks, runs, routes, loads, calls, discarded, totals, tallies } = after
+    State { networks, runs, routes, loads, calls, discarded, totals, tallies, sizings } = after
     planner = copy tx.user_id
 
     only_own_rows = networks.all_changes(before.networks, (key, _, _) => key.0 == planner)
@@ -134,6 +142,7 @@ pub State is saved_state.Stored {
       and discarded.all_changes(before.discarded, (key, _, _) => key.0 == planner)
       and totals.all_changes(before.totals, (key, _, _) => key.0 == planner)
       and tallies.all_changes(before.tallies, (key, _, _) => key.0 == planner)
+      and sizings.all_changes(before.sizings, (key, _, _) => key.0 == planner)
     kept_own_rows = tx.keeps_rule("a planner can change only their own rows", only_own_rows)
     proved require kept_own_rows
 
@@ -184,6 +193,20 @@ pub State is saved_state.Stored {
       and totals.all_changes(before.totals, (key, _, _) => after.tallies_add_up(viewer, key))
       and tallies.all_changes(before.tallies, (key, _, _) => after.tallies_add_up(viewer, key))
     tx.guard_rule("an hour's figures by destination add up to those by group", destinations_add_up)
+
+    saves_no_sizing = sizings.all_changes(before.sizings, (_, _, sizing) => sizing is none)
+    leaves_runs_alone = saves_no_sizing or after.has_same_runs(before)
+    left_runs_alone = tx.keeps_rule("a sizing changes no run", leaves_runs_alone)
+    proved require left_runs_alone
+
+    tx.guard_rule(
+      "a run has at most 100 sizings",
+      sizings.all_changes(
+        before.sizings,
+        (key, _, _) => sizings.count_under((key.0, key.1)) <= 100,
+      ),
+      message: "This run already has 100 sizings. Size a replay of it.",
+    )
 
     tx.guard_rule(
       "a planner has at most 100 networks",
@@ -239,6 +262,15 @@ fn rise<T: Copy + Owned + Equal>(
 fn each_follows<T>(now: [T], earlier: List<T>?, follows: fn(T, T) -> Bool) -> Bool {
   was = earlier else return true
   now.size == was.size and every i, counts in now { follows(counts, was[i]) }
+}
+
+fn State.has_same_runs(self, before: State) -> Bool {
+  @runs.all_changes(before.runs, (_, _, _) => false)
+    and @routes.all_changes(before.routes, (_, _, _) => false)
+    and @loads.all_changes(before.loads, (_, _, _) => false)
+    and @calls.all_changes(before.calls, (_, _, _) => false)
+    and @totals.all_changes(before.totals, (_, _, _) => false)
+    and @tallies.all_changes(before.tallies, (_, _, _) => false)
 }
 
 // Returns the id of each run whose own row, calls or hours differ.

@@ -3,6 +3,9 @@
 import ./load { Demand }
 import ./network { Destination, Group }
 import ./run { Progress, hour_ms }
+import ./search { Search }
+import ./sizing { Question }
+import ./target { Target }
 import ./switch { Switch }
 
 const york = Network {
@@ -215,6 +218,23 @@ test "an hour's figures by destination add up to those by group" {
 
   uncounted = Private("ann", Run { ..run_with(1), counts_destinations: false })
   expect broken_by(anns_state(), "ann", state => state.runs.put(("ann", "run"), uncounted)) == rule
+}
+
+fn add_sizing(edit state: State) {
+  target = Target.of("0.01") else panic("it's valid")
+  question = Question { group: "direct", target, hours: none, destinations: none }
+  sizing = Sizing { question, search: Search(0, 9) }
+  state.sizings.put(("ann", "seeded", "sizing"), Private("ann", sizing))
+}
+
+test "a sizing is its planner's, and changes no run" {
+  expect is_allowed("ann", state => add_sizing(edit state))
+  expect broken_by(anns_state(), "bo", state => add_sizing(edit state))
+    == "a planner can change only their own rows"
+  expect broken_by(anns_state(), "ann", state => {
+    add_sizing(edit state)
+    play_hour(edit state, 0, 1)
+  }) == "a sizing changes no run"
 }
 
 test "a planner has at most 100 networks" {
