@@ -5,7 +5,7 @@ import server/scenarios { anonymous, day, wait }
 import server/two_worlds
 import ./scenes {
   arrival_of, log_in, new_board, new_generator, new_run, north, planner, post_events, release_of,
-  rush_hour, await_finish, sign_up, with_server,
+  rush_hour, await_finish, await_sizings, sign_up, with_server,
 }
 
 with scenarios
@@ -22,7 +22,9 @@ fn set_up_customer(name: Str) -> Customer {
   _ = owner.post("{seeded}/load", rush_hour)
   await_finish(owner, seeded)
   _ = owner.post("{seeded}/replays", `{"reserved":{"direct":1}}`)
-  _ = owner.post("{seeded}/sizings", `{"group":"direct","target":0.9,"destinations":["leeds"]}`)
+  question = `{"group":"direct","target":0,"hours":[0,1],"destinations":["leeds","york"]}`
+  _ = owner.post("{seeded}/sizings", question)
+  _ = await_sizings(owner, seeded)
   generator = new_generator(owner)
   Customer {
     people: [owner, generator, board],

@@ -92,10 +92,10 @@ fn routings_of(load: Load, routes: Map<Text, Route>) -> List<Routing> {
   found
 }
 
-data Inputs { run: Run, load: Load, destinations: List<Text>, routings: List<Routing> }
+pub data Inputs { run: Run, load: Load, destinations: List<Text>, routings: List<Routing> }
 
 // Returns none if the run has been deleted.
-fn inputs_of(state: State, viewer: Viewer, id: Str) -> Inputs? {
+pub fn inputs_of(state: State, viewer: Viewer, id: Str) -> Inputs? {
   // These are the run's own load, and its routes for that load's destinations.
   claim if succeeds and result is some(inputs) {
     viewer.read(state.runs.row(viewer.key(id))) == inputs.run

@@ -15,7 +15,7 @@ import ./switch { Switch }
 pub fn add_routes(edit router: http.Router<Text>) { router.write("POST /runs/:id/replays", replay) }
 
 // Both are by group name. The limit on `circuits` is on their total, so `applied_to` tests it.
-data Changes is Json { circuits: Map<Text, Int> = Map(), reserved: Map<Text, Circuits> = Map() }
+pub data Changes is Json { circuits: Map<Text, Int> = Map(), reserved: Map<Text, Circuits> = Map() }
 
 fn replay(caller: SignedIn<Text>, request: Request, id: Str, changes: Changes) -> Response {
   database.write(request, caller, (state, tx) => {
@@ -70,7 +70,7 @@ fn start_replay(
 }
 
 // Fails with a 400 that names the field at fault, unless the changed groups could be a network's.
-fn Changes.applied_to(self, groups: [Group]) -> List<Group> {
+pub fn Changes.applied_to(self, groups: [Group]) -> List<Group> {
   claim if succeeds { differ_only_by(self, groups, result) }
   claim if succeeds { result.sum(group => Int(group.circuits)) <= 100_000 }
 

@@ -112,6 +112,12 @@ pub fn await_finish(client: TestClient, run: Str) {
   expect scenarios.becomes_true(5m, () => client.get(run).text_at("run.status") == "finished")
 }
 
+// Returns the list of a run's sizings, once all of them have ended.
+pub fn await_sizings(client: TestClient, run: Str) -> Reply {
+  expect scenarios.becomes_true(5m, () => not client.get("{run}/sizings").contains("searching"))
+  client.get("{run}/sizings")
+}
+
 pub fn replayed(client: TestClient, run: Str, changes: Str) -> Text {
   replay = "/runs/{client.post("{run}/replays", changes).text_at("run.id")}"
   await_finish(client, replay)

@@ -1,8 +1,9 @@
 // A sizing: a planner's question about one group of a seeded run, and the search for its answer.
 import json { Json }
-import ./network { Group, Name, invalid, max_circuits }
-import ./search { Search }
-import ./target { Blocking, Target }
+import ./network { Circuits, Group, Name, invalid, max_circuits }
+import ./search { Search, Trial }
+import ./tally { Tally }
+import ./target { Blocking, Target, worst_of }
 
 // A list that's none stands for all of the run's counted hours, or all of its destinations.
 pub data Question { group: Name, target: Target, hours: List<Int>?, destinations: List<Name>? }
@@ -46,6 +47,32 @@ fn check_list<T: Key + Copy>(field: Str, listed: [T], is_known: fn(T) -> Bool) {
     if seen.has(item) { fail invalid("{field}[{i}]", "is listed twice") }
     seen.add(item)
   }
+}
+
+// Returns how the run went with this many circuits. `tallies` has each destination's calls in the
+// hours that are judged.
+pub fn Question.verdict(self, circuits: Circuits, destinations: [Text], tallies: [Tally]) -> Trial {
+  claim result.circuits == circuits
+
+  var judged = List<Blocking>()
+  for i, destination in destinations {
+    if @judges(destination) {
+      judged.push(Blocking {
+        destination,
+        offered: tallies[i].offered(),
+        blocked: tallies[i].blocked,
+      })
+    }
+  }
+
+  worst = worst_of(judged)
+  meets_target = if worst is some(it) { it.blocked <= @target.allowance(it.offered) } else { true }
+  Trial { circuits, meets_target, worst }
+}
+
+fn Question.judges(self, destination: Str) -> Bool {
+  listed = @destinations else return true
+  listed.any(name => name == destination)
 }
 
 type Status = searching | found | unreachable

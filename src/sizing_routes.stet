@@ -9,6 +9,7 @@ import ./network { Name, invalid }
 import ./sizing { Question, Sizing, SizingView }
 import ./state { State, database }
 import ./target { Target }
+import ./trials
 
 pub fn add_routes(edit router: http.Router<Text>) {
   // A question may list every destination.
@@ -17,6 +18,7 @@ pub fn add_routes(edit router: http.Router<Text>) {
   })
 
   router.read("GET /runs/:id/sizings", list)
+  trials.run_in_background(edit router)
 }
 
 data NewSizing is Json {
@@ -33,7 +35,7 @@ fn ask(caller: SignedIn<Text>, request: Request, id: Str, new: NewSizing) -> Res
   database.write(request, caller, (state, tx) => {
     viewer = access.writer_for(tx)
     (sizing_id, sizing) = (tx.new_id(), new_sizing(state, viewer, id, question))
-    state.sizings.insert((viewer.planner(), id, sizing_id), Private(tx.user_id, sizing))
+    trials.save(edit state, edit tx, id, sizing_id, sizing)
     Accepted(sizing.view(sizing_id)).respond()
   })
 }

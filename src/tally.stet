@@ -19,6 +19,12 @@ pub fn Tally.add_call(edit self, route: Route, carrier: Size?) {
   }
 }
 
+pub fn Tally.add(edit self, more: Tally) {
+  @first_choice_carried += more.first_choice_carried
+  @overflow_carried += more.overflow_carried
+  @blocked += more.blocked
+}
+
 // Returns what has happened since the same destination's tally was `earlier`.
 pub fn Tally.since(self, earlier: Tally) -> Tally {
   Tally {

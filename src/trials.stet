@@ -1,0 +1,111 @@
+// Carries out sizings in the background. Each size that's tried is a saved job, so a restart loses
+// one trial at most, and a long search takes turns with the others.
+import cores
+import error
+import json { Json }
+import tasks
+import server/http
+import server/jobs
+import server/private_rows { Private }
+import server/saved_state { Operator, Tx }
+import ./access { Viewer }
+import ./network { Group }
+import ./playback { Inputs }
+import ./replays { Changes }
+import ./search { Trial }
+import ./simulation { Simulation }
+import ./sizing { Question, Sizing }
+import ./state { SizingKey, State, database }
+import ./tally { Tally }
+
+pub fn run_in_background(edit router: http.Router<Text>) {
+  database.background(edit router, operator => {
+    Trials {}.run(
+      database,
+      :exact,
+      job => try_next_size(access.viewer_for_job(operator, job.value.planner), job.value),
+      (state, tx, job, trial) => {
+        tx.act_for(operator, job.planner)
+        if trial is some(made) { record(edit state, edit tx, job, made) }
+      },
+      job_options,
+    )
+  })
+}
+
+data NextTrial { planner: Text, run: Text, sizing: Text }
+NextTrial is Json { is_saved = true }
+
+fn NextTrial.key(self) -> SizingKey { (@planner, @run, @sizing) }
+
+// This isn't the loads' queue, so that no load waits for a search.
+data Trials {}
+
+Trials is jobs.Queue {
+  name = "trials"
+  Value = NextTrial
+}
+
+// One planner's searches leave room for others'. A trial takes about as long as its load did.
+const job_options = jobs.Options {
+  max_concurrent: 3,
+  max_concurrent_per_owner: 2,
+  waits: [1s, 10s, 1m],
+  give_up: :not_ever,
+  try_timeout: 30m,
+  limits: tasks.Limits { cpu: :total(10m) },
+}
+
+// Saves a sizing, along with the job for its next trial if it needs one.
+pub fn save(edit state: State, edit tx: Tx, run: Str, id: Str, sizing: Sizing) {
+  job = NextTrial { planner: tx.user_id, run, sizing: id }
+  state.sizings.put(job.key(), Private(job.planner, sizing))
+  if sizing.search.next() is :try_size(_) { Trials {}.add(edit tx, job.planner, job) }
+}
+
+fn record(edit state: State, edit tx: Tx, job: NextTrial, trial: Trial) {
+  // Its run may have been deleted since the trial ended.
+  var sizing = access.writer_for(tx).read(state.sizings.get(job.key())) else return
+  sizing.search.record(trial)
+  save(edit state, edit tx, job.run, job.sizing, sizing)
+}
+
+// Returns none if the run has been deleted.
+fn try_next_size(viewer: Viewer, job: NextTrial) -> Trial? {
+  Sizing { question, search } = try viewer.read(database.state().sizings.get(job.key()))
+  inputs = try playback.inputs_of(database.state(), viewer, job.run)
+  :try_size(circuits) = search.next() else return none
+
+  resized = Changes { circuits: Map.of_pairs([(copy question.group, Int(circuits))]) }
+  groups = resized.applied_to(inputs.run.switch.groups())
+  tallies = try play(inputs, groups, question, () => database.state().sizings.has(job.key()))
+  question.verdict(circuits, inputs.destinations, tallies)
+}
+
+// Plays the run's load on these groups, and returns each destination's calls in the hours that are
+// judged. Returns none if it's no longer wanted.
+fn play(
+  inputs: Inputs,
+  groups: [Group],
+  question: Question,
+  is_wanted: fn() -> Bool,
+) -> List<Tally>? {
+  Inputs { load, destinations, routings, .. } = inputs
+  hours = question.hours else List.filled_by(load.hours(), hour => hour)
+  last_hour = hours.max() else panic("a sizing judges at least one hour")
+
+  var simulation = Simulation(groups, destinations.size)
+  var judged = List.filled(destinations.size, Tally {})
+  for hour in 0..load.warm_up_hours + last_hour + 1 {
+    if not is_wanted() { return none }
+
+    earlier = copy simulation.tallies
+    simulation = cores.compute(() => simulation.after_hour(load, routings, hour))
+      else fail error.unavailable("the trial was interrupted")
+    if hours.has(hour - load.warm_up_hours) {
+      for i, tally in simulation.tallies { judged[i].add(tally.since(earlier[i])) }
+    }
+  }
+
+  judged
+}
