@@ -6,8 +6,8 @@ import server/scenarios { TestClient }
 import ./load { Demand, Load }
 import ./network { Destination, Group, Network }
 import ./scenes {
-  arrival_of, await_finish, destinations_of, hours_of, new_run, north, post_events, release_of,
-  sign_up, with_server,
+  arrival_of, await_finish, await_sizings, destinations_of, hours_of, new_run, north, post_events,
+  release_of, sign_up, with_server,
 }
 
 with scenarios
@@ -298,5 +298,82 @@ test "a load and its replay agree with the model" (
       expect ann.get(path).int_at("run.load.warm_up_hours") == warm_up_hours
       expect_same(model_after(network, load), ann, path)
     }
+  })
+}
+
+// ## Sizings
+
+type Tenths = Int where 0 <= it <= 9
+
+// A list in which nothing is chosen is left out.
+data Ask { group: Trunk, target: Tenths, hours: [Bool; 3], places: [Bool; 3] }
+data Judged { destination: Text, offered: Int, blocked: Int }
+
+fn Ask.body(self) -> Text {
+  hours = [0, 1, 2].filter(hour => @hours[hour])
+  places = Place.all.filter(place => @places[Int(place)]).map(place => "{place.name}")
+  var body = json.object().put("group", @group.name).put("target", F64(@target) / 10.0)
+  if not hours.is_empty() { body = body.put("hours", hours.reversed()) }
+  if not places.is_empty() { body = body.put("destinations", places.reversed()) }
+  body.finish()
+}
+
+// Returns the calls of each destination that's judged, when the group has this many circuits.
+fn Ask.judged_at(self, circuits: Int, network: Network, load: Load) -> List<Judged> {
+  var resized = copy network
+  resized.groups[Int(@group)].circuits = circuits
+  calls = model_after(resized, load).tries
+    .filter(it => not it.is_overflow and (@hours[it.hour] or not @hours.has(true)))
+  Place.all.filter(place => @places[Int(place)] or not @places.has(true)).map(place => Judged {
+    destination: place.name,
+    offered: calls.count(it => it.to == place.name),
+    blocked: calls.count(it => it.to == place.name and it.fate is :blocked),
+  })
+}
+
+fn Ask.is_met_by(self, judged: [Judged]) -> Bool {
+  judged.all(it => it.blocked * 10 <= @target * it.offered)
+}
+
+fn worst_as_json(judged: [Judged]) -> Text {
+  ranked = judged.filter(it => it.offered > 0).sorted_by(it => -F64(it.blocked) / F64(it.offered))
+  Judged { destination, offered, blocked } = ranked.first() else return "null"
+  json.object()
+    .put("destination", destination)
+    .put("offered", offered)
+    .put("blocked", blocked)
+    .finish()
+}
+
+test "a sizing agrees with the model" (
+  plan: Plan,
+  seed: Int,
+  streams: Streams,
+  warm_up_hours: Few,
+  ask: Ask,
+) {
+  with_server(() => {
+    ann = sign_up("ann")
+    (network, load) = (plan.network(), load_of(seed, streams, warm_up_hours))
+    run = run_on(ann, network)
+    expect ann.post("{run}/load", json.encode(load)).status() == 202
+    expect ann.post("{run}/sizings", ask.body()).status() == 202
+
+    listed = await_sizings(ann, run)
+    group = network.groups[Int(ask.group)]
+    largest = 100_000 - network.groups.filter(it => it != group).sum(it => Int(it.circuits))
+    at_largest = ask.judged_at(largest, network, load)
+    if not ask.is_met_by(at_largest) {
+      expect listed.text_at("sizings.0.status") == "unreachable"
+      expect listed.json_at("sizings.0.circuits") == "null"
+      expect listed.json_at("sizings.0.worst") == worst_as_json(at_largest)
+      return
+    }
+
+    found = listed.int_at("sizings.0.circuits")
+    expect listed.text_at("sizings.0.status") == "found" and group.reserved <= found <= largest
+    at_found = ask.judged_at(found, network, load)
+    expect ask.is_met_by(at_found) and listed.json_at("sizings.0.worst") == worst_as_json(at_found)
+    expect found == group.reserved or not ask.is_met_by(ask.judged_at(found - 1, network, load))
   })
 }
