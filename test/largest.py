@@ -1,41 +1,10 @@
 #!/usr/bin/env python3
 """Sends the built server the largest input that each route allows, and prints how long it took."""
-import csv
-import io
-import json
-import os
-import subprocess
 import time
-import urllib.request
+
+from built_server import call, csv_rows, restart, send, sign_in, start, timed
 
 GROUPS, CIRCUITS, DESTINATIONS, ALTERNATES, HOURS = 200, 500, 1000, 20, 744
-token = None
-
-
-def start():
-    server = subprocess.Popen([os.environ["PROGRAM"]], stdout=subprocess.PIPE)
-    assert server.stdout.readline(), "the server didn't start"
-    return server
-
-
-def send(method, path, body=None):
-    headers = {"content-type": "application/json"}
-    if token:
-        headers["authorization"] = f"Bearer {token}"
-    data = None if body is None else json.dumps(body).encode()
-    request = urllib.request.Request(os.environ["URL"] + path, data, headers, method=method)
-    return urllib.request.urlopen(request, timeout=120)
-
-
-def call(method, path, body=None):
-    return json.loads(send(method, path, body).read() or "null")
-
-
-def timed(label, work):
-    began = time.monotonic()
-    result = work()
-    print(f"{label}: {time.monotonic() - began:.2f} s", flush=True)
-    return result
 
 
 def name(kind, number, size=64):
@@ -70,8 +39,7 @@ def post_arrivals(run, first, at_ms):
 
 def check_hours(run, hours):
     """Checks that the CSV is whole, and adds up to the run's totals."""
-    text = timed("download the CSV", lambda: send("GET", run + "/hours.csv").read())
-    rows = list(csv.DictReader(io.StringIO(text.decode("utf-8-sig"))))
+    rows = list(timed("download the CSV", lambda: csv_rows(run + "/hours.csv")))
     totals = call("GET", run)["run"]
     assert len(rows) == hours * GROUPS
     assert sum(int(row["first_choice_offered"]) for row in rows) == totals["arrivals"]
@@ -103,12 +71,6 @@ def post_largest_load():
     return run
 
 
-def restart(server):
-    server.kill()
-    server.wait()
-    return timed("restart", start)
-
-
 def post_largest_warm_up():
     """50 million calls, of which half are in the warm-up."""
     demands = [
@@ -133,7 +95,7 @@ def watch(run, hours):
 
 server = start()
 try:
-    token = call("POST", "/join", {"name": "ann", "password": "a long password"})["token"]
+    sign_in("/join")
     timed("define the network", define_network)
     fill_every_circuit()
 

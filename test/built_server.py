@@ -1,0 +1,68 @@
+"""What the scripts share: starting the built server, and calling it as the planner Ann."""
+import csv
+import io
+import json
+import os
+import subprocess
+import time
+import urllib.request
+
+headers = {"content-type": "application/json"}
+
+
+def start():
+    server = subprocess.Popen([os.environ["PROGRAM"]], stdout=subprocess.PIPE)
+    assert server.stdout.readline(), "the server didn't start"
+    return server
+
+
+def restart(server):
+    server.kill()
+    server.wait()
+    return timed("restart", start)
+
+
+def sign_in(path):
+    token = call("POST", path, {"name": "ann", "password": "a long password"})["token"]
+    headers["authorization"] = f"Bearer {token}"
+
+
+def send(method, path, body=None):
+    data = None if body is None else json.dumps(body).encode()
+    request = urllib.request.Request(os.environ["URL"] + path, data, headers, method=method)
+    return urllib.request.urlopen(request, timeout=120)
+
+
+def call(method, path, body=None):
+    return json.loads(send(method, path, body).read() or "null")
+
+
+def csv_rows(path):
+    return csv.DictReader(io.StringIO(send("GET", path).read().decode("utf-8-sig")))
+
+
+def await_finish(run):
+    await_true(lambda: call("GET", run)["run"]["status"] == "finished")
+
+
+def await_sizings(run, seconds=120):
+    """Returns the run's sizings, once all of them have ended."""
+    def listed():
+        return call("GET", run + "/sizings")["sizings"]
+
+    await_true(lambda: all(sizing["status"] != "searching" for sizing in listed()), seconds)
+    return listed()
+
+
+def await_true(condition, seconds=120):
+    deadline = time.monotonic() + seconds
+    while not condition():
+        assert time.monotonic() < deadline, "it took too long"
+        time.sleep(0.05)
+
+
+def timed(label, work):
+    began = time.monotonic()
+    result = work()
+    print(f"{label}: {time.monotonic() - began:.2f} s", flush=True)
+    return result
