@@ -13,7 +13,11 @@ import ./tally { Tally }
 
 pub fn add_routes(edit router: http.Router<Text>) {
   router.read("GET /runs/:id/hours.csv", download)
-  router.read("GET /runs/:id/destinations.csv", download_destinations)
+
+  // The largest has 744,000 rows, which take about a second.
+  router.with(http.Options { slow: :finish }, group => {
+    group.read("GET /runs/:id/destinations.csv", download_destinations)
+  })
 }
 
 // ## By group

@@ -1,6 +1,7 @@
 #!/usr/bin/env python3
 """Sends the built server the largest input that each route allows, and prints how long it took."""
 import time
+from collections import Counter
 
 from built_server import call, csv_rows, restart, send, sign_in, start, timed
 
@@ -45,6 +46,23 @@ def check_hours(run, hours):
     assert sum(int(row["first_choice_offered"]) for row in rows) == totals["arrivals"]
     assert sum(int(row["carried"]) for row in rows) == totals["carried"]
     assert sum(int(row["blocked"]) for row in rows) == totals["blocked"]
+
+
+def check_destinations(run, hours):
+    """Checks that the CSV is whole, and that each hour adds up to the same as by group."""
+    rows = timed("download the destinations", lambda: csv_rows(run + "/destinations.csv"))
+    kinds = ["first_choice_carried", "overflow_carried", "blocked"]
+    unmatched, count = Counter(), 0
+    for row in rows:
+        assert (row["hour"], row["destination"]) == (
+            str(count // DESTINATIONS), name("d", count % DESTINATIONS))
+        count += 1
+        for kind in kinds:
+            unmatched[row["hour"], kind] += int(row[kind])
+    for row in csv_rows(run + "/hours.csv"):
+        for kind in kinds:
+            unmatched[row["hour"], kind] -= int(row[kind])
+    assert count == hours * DESTINATIONS and not any(unmatched.values())
 
 
 def fill_every_circuit():
@@ -93,41 +111,44 @@ def watch(run, hours):
     raise AssertionError("the board ended early")
 
 
-server = start()
-try:
-    sign_in("/join")
-    timed("define the network", define_network)
-    fill_every_circuit()
+if __name__ == "__main__":
+    server = start()
+    try:
+        sign_in("/join")
+        timed("define the network", define_network)
+        fill_every_circuit()
 
-    seeded = post_largest_load()
-    replay = "/runs/" + timed("replay it", lambda: call("POST", seeded + "/replays", {}))["run"]["id"]
+        seeded = post_largest_load()
+        replay = "/runs/" + timed("replay it", lambda: call("POST", seeded + "/replays", {}))["run"]["id"]
 
-    # Live requests are answered while both are still playing.
-    live = new_run()
-    timed("a batch meanwhile", lambda: post_arrivals(live, 0, lambda _: None))
-    assert call("GET", seeded)["run"]["status"] == "playing"
+        # Live requests are answered while both are still playing.
+        live = new_run()
+        timed("a batch meanwhile", lambda: post_arrivals(live, 0, lambda _: None))
+        assert call("GET", seeded)["run"]["status"] == "playing"
 
-    watch(seeded, 20)
-    server = restart(server)
-    finished = timed("play both loads", lambda: [watch(run, HOURS) for run in (seeded, replay)])
-    assert finished[0]["groups"] == finished[1]["groups"]
-    assert finished[0]["run"]["arrivals"] > 49_000_000 and finished[0]["run"]["blocked"] > 0
-    check_hours(seeded, HOURS)
+        watch(seeded, 20)
+        server = restart(server)
+        finished = timed("play both loads", lambda: [watch(run, HOURS) for run in (seeded, replay)])
+        assert finished[0]["groups"] == finished[1]["groups"]
+        assert finished[0]["run"]["arrivals"] > 49_000_000 and finished[0]["run"]["blocked"] > 0
+        check_hours(seeded, HOURS)
+        check_destinations(seeded, HOURS)
 
-    # One kill comes during the warm-up, and one during the counted hours. The replay has neither.
-    warmed = post_largest_warm_up()
-    time.sleep(0.3)
-    shown = call("GET", warmed)["run"]
-    assert (shown["status"], shown["load"]["hours_played"], shown["arrivals"]) == ("playing", 0, 0)
-    server = restart(server)
-    assert timed("warm up", lambda: watch(warmed, 1))["run"]["status"] == "playing"
-    server = restart(server)
-    replay = "/runs/" + call("POST", warmed + "/replays", {})["run"]["id"]
-    finished = timed("play both loads", lambda: [watch(run, 25) for run in (warmed, replay)])
-    assert finished[0]["groups"] == finished[1]["groups"]
-    assert 24_900_000 < finished[0]["run"]["arrivals"] < 25_100_000
-    assert send("GET", warmed + "/hours.csv").read() == send("GET", replay + "/hours.csv").read()
-    check_hours(warmed, 25)
-finally:
-    server.kill()
-    server.wait()
+        # One kill comes during the warm-up, and one during the counted hours. The replay has neither.
+        warmed = post_largest_warm_up()
+        time.sleep(0.3)
+        shown = call("GET", warmed)["run"]
+        assert (shown["status"], shown["load"]["hours_played"], shown["arrivals"]) == ("playing", 0, 0)
+        server = restart(server)
+        assert timed("warm up", lambda: watch(warmed, 1))["run"]["status"] == "playing"
+        server = restart(server)
+        replay = "/runs/" + call("POST", warmed + "/replays", {})["run"]["id"]
+        finished = timed("play both loads", lambda: [watch(run, 25) for run in (warmed, replay)])
+        assert finished[0]["groups"] == finished[1]["groups"]
+        assert 24_900_000 < finished[0]["run"]["arrivals"] < 25_100_000
+        assert send("GET", warmed + "/hours.csv").read() == send("GET", replay + "/hours.csv").read()
+        check_hours(warmed, 25)
+        check_destinations(warmed, 25)
+    finally:
+        server.kill()
+        server.wait()
