@@ -142,8 +142,7 @@ fn play(operator: Operator, playback: Playback) {
     invariant simulation.switch.groups() == run.switch.groups()
     invariant simulation.tallies.size == destinations.size
 
-    simulation =
-      cores.compute(() => simulation.after_hour(load, routings, hour)) else fail interrupted()
+    simulation = play_hour(simulation, load, routings, hour)
 
     // A warm-up saves nothing, so it wouldn't otherwise notice that its run has been deleted.
     if not database.state().runs.has(viewer.key(playback.run)) { return }
@@ -158,15 +157,35 @@ fn play(operator: Operator, playback: Playback) {
       tally.offered() == calls_to(i, load, routings, hour)
     }
 
-    simulation = cores.compute(
-      () => simulation.after_hour(load, routings, load.warm_up_hours + hour)
-    ) else fail interrupted()
+    simulation = play_hour(simulation, load, routings, load.warm_up_hours + hour)
     if run.has_played(hour) { continue }
     if not save_hour(operator, playback, hour, simulation.switch, simulation.tallies) { return }
   }
 }
 
-fn interrupted() -> error.Error { error.unavailable("the playback was interrupted") }
+// Plays the simulation's next hour on a helper thread, so that requests needn't wait.
+pub fn play_hour(
+  take simulation: Simulation,
+  load: Load,
+  routings: [Routing],
+  hour: Size,
+) -> Simulation {
+  claim if succeeds { result.switch.groups() == (old simulation).switch.groups() }
+  claim if succeeds {
+    result.switch.arrivals == (old simulation).switch.arrivals + load.arrivals_in(hour).size
+  }
+
+  claim if succeeds {
+    result.tallies.size == (old simulation).tallies.size and every i, tally in result.tallies {
+      tally.offered()
+        == (old simulation).tallies[i].offered()
+          + load.arrivals_in(hour).count(arrival => goes_to(arrival, routings, i))
+    }
+  }
+
+  cores.compute(() => simulation.after_hour(load, routings, hour))
+    else fail error.unavailable("the playback was interrupted")
+}
 
 // Returns false if the run has been deleted.
 fn save_hour(

@@ -3,7 +3,7 @@ import json { Json }
 import ./network { Circuits, Group, Name, invalid, max_circuits }
 import ./search { Search, Trial }
 import ./tally { Tally }
-import ./target { Blocking, Target, worst_of }
+import ./target { Blocking, Target, is_at_most, worst_of }
 
 // A list that's none stands for all of the run's counted hours, or all of its destinations.
 pub data Question { group: Name, target: Target, hours: List<Int>?, destinations: List<Name>? }
@@ -52,10 +52,39 @@ fn check_list<T: Key + Copy>(field: Str, listed: [T], is_known: fn(T) -> Bool) {
 // Returns how the run went with this many circuits. `tallies` has each destination's calls in the
 // hours that are judged.
 pub fn Question.verdict(self, circuits: Circuits, destinations: [Text], tallies: [Tally]) -> Trial {
+  require tallies.size == destinations.size
   claim result.circuits == circuits
+
+  // The size meets the target just if the worst destination does, or there's none.
+  claim result.meets_target
+    == if result.worst is some(worst) {
+      worst.blocked <= @target.allowance(worst.offered)
+    } else {
+      true
+    }
+
+  // That's one of the judged destinations, with its own figures.
+  claim if result.worst is some(worst) {
+    any i in 0..destinations.size {
+      @judges(destinations[i]) and shows(worst, destinations[i], tallies[i])
+    }
+  }
+
+  // The harm to avoid: a small destination's losses being hidden by the others' calls.
+  claim every i, destination in destinations {
+    if @judges(destination) and tallies[i].offered() > 0 {
+      result.worst is some(worst) and is_at_most(tallies[i].blocked, tallies[i].offered(), worst)
+    }
+  }
 
   var judged = List<Blocking>()
   for i, destination in destinations {
+    invariant every done in 0..i {
+      if @judges(destinations[done]) {
+        any it in judged { shows(it, destinations[done], tallies[done]) }
+      }
+    }
+
     if @judges(destination) {
       judged.push(Blocking {
         destination,
@@ -92,6 +121,10 @@ pub data SizingView {
 pub SizingView is Json { writes_null = true }
 
 pub fn Sizing.view(self, id: Str) -> SizingView {
+  // A size is shown just when the search has found it.
+  claim result.circuits
+    == if @search.next() is :found(trial) { some(Int(trial.circuits)) } else { none }
+
   (status, circuits, worst): (Status, Int?, Blocking?) = match @search.next() {
     :try_size(_) => (:searching, none, none)
     :found(trial) => (:found, trial.circuits, trial.worst)
@@ -109,4 +142,12 @@ pub fn Sizing.view(self, id: Str) -> SizingView {
     circuits,
     worst,
   }
+}
+
+// ## The terms of the claims
+
+spec fn shows(blocking: Blocking, destination: Str, tally: Tally) -> Bool {
+  blocking.destination == destination
+    and blocking.offered == tally.offered()
+    and blocking.blocked == tally.blocked
 }

@@ -45,8 +45,9 @@ pub fn worst_of(judged: [Blocking]) -> Blocking? {
   // A tie goes to the first.
   claim if result is some(worst) {
     any at in 0..judged.size {
-      judged[at] == worst
-        and every earlier in judged[..at] { earlier.offered == 0 or blocks_more(worst, earlier) }
+      judged[at] == worst and every earlier in judged[..at] {
+        earlier.offered == 0 or not is_at_most(worst.blocked, worst.offered, earlier)
+      }
     }
   }
 
@@ -66,12 +67,13 @@ fn Blocking.is_worse_than(self, other: Blocking) -> Bool {
 
 // ## The terms of the claims
 
-pub spec fn is_worst(worst: Blocking, judged: [Blocking]) -> Bool {
-  worst.offered > 0
-    and judged.has(worst)
-    and every other in judged { other.offered == 0 or not blocks_more(other, worst) }
+spec fn is_worst(worst: Blocking, judged: [Blocking]) -> Bool {
+  worst.offered > 0 and judged.has(worst) and every other in judged {
+    other.offered == 0 or is_at_most(other.blocked, other.offered, worst)
+  }
 }
 
-spec fn blocks_more(a: Blocking, b: Blocking) -> Bool {
-  a.blocked * b.offered > b.blocked * a.offered
+// `blocked` is no larger a share of `offered` than the other's blocking is.
+pub spec fn is_at_most(blocked: Int, offered: Int, other: Blocking) -> Bool {
+  blocked * other.offered <= other.blocked * offered
 }

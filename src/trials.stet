@@ -1,7 +1,5 @@
 // Carries out sizings in the background. Each size that's tried is a saved job, so a restart loses
 // one trial at most, and a long search takes turns with the others.
-import cores
-import error
 import json { Json }
 import tasks
 import server/http
@@ -12,7 +10,7 @@ import ./access { Viewer }
 import ./network { Group }
 import ./playback { Inputs }
 import ./replays { Changes }
-import ./search { Trial }
+import ./search { Search, Trial }
 import ./simulation { Simulation }
 import ./sizing { Question, Sizing }
 import ./state { SizingKey, State, database }
@@ -72,6 +70,22 @@ fn record(edit state: State, edit tx: Tx, job: NextTrial, trial: Trial) {
 
 // Returns none if the run has been deleted.
 fn try_next_size(viewer: Viewer, job: NextTrial) -> Trial? {
+  // The trial plays the run's own load and routes, on its groups with just this one resized.
+  claim before play(played, groups, asked, _) {
+    last playback.inputs_of(_, _, job.run) returned some(inputs)
+      and last Search.next(_) returned :try_size(circuits)
+      and identical(played, inputs)
+      and is_resized(inputs.run.switch.groups(), groups, asked.group, circuits)
+  }
+
+  // Its verdict is for that size, and on the calls that were played.
+  claim before Question.verdict(_, judged_size, _, judged) {
+    last Search.next(_) returned :try_size(circuits)
+      and last play(_, _, _, _) returned some(tallies)
+      and judged_size == circuits
+      and judged == tallies
+  }
+
   Sizing { question, search } = try viewer.read(database.state().sizings.get(job.key()))
   inputs = try playback.inputs_of(database.state(), viewer, job.run)
   :try_size(circuits) = search.next() else return none
@@ -90,6 +104,10 @@ fn play(
   question: Question,
   is_wanted: fn() -> Bool,
 ) -> List<Tally>? {
+  claim before Simulation.after_hour(simulation, load, routings, _) {
+    load == inputs.load and routings == inputs.routings and simulation.switch.groups() == groups
+  }
+
   Inputs { load, destinations, routings, .. } = inputs
   hours = question.hours else List.filled_by(load.hours(), hour => hour)
   last_hour = hours.max() else panic("a sizing judges at least one hour")
@@ -97,15 +115,26 @@ fn play(
   var simulation = Simulation(groups, destinations.size)
   var judged = List.filled(destinations.size, Tally {})
   for hour in 0..load.warm_up_hours + last_hour + 1 {
+    invariant simulation.switch.groups() == groups
+
     if not is_wanted() { return none }
 
     earlier = copy simulation.tallies
-    simulation = cores.compute(() => simulation.after_hour(load, routings, hour))
-      else fail error.unavailable("the trial was interrupted")
+    simulation = playback.play_hour(simulation, load, routings, hour)
     if hours.has(hour - load.warm_up_hours) {
       for i, tally in simulation.tallies { judged[i].add(tally.since(earlier[i])) }
     }
   }
 
   judged
+}
+
+// ## The terms of the claims
+
+spec fn is_resized(groups: [Group], resized: [Group], name: Str, circuits: Int) -> Bool {
+  resized.size == groups.size and every i, group in groups {
+    resized[i].name == group.name
+      and resized[i].reserved == group.reserved
+      and resized[i].circuits == if group.name == name { circuits } else { group.circuits }
+  }
 }
