@@ -67,6 +67,8 @@
   null `hours` or `destinations` is the same as leaving it out.
 - A sizing of a run with no load gets 409 `no_load`, even if its group, hours or destinations are
   unknown too.
+- A run's sizings may end in any order, and a small one can take as long as a large one that's ahead
+  of it.
 - A board moves once for each posted batch or each counted hour of a load, and may skip to the latest
   state. Its feed says only `changed`, and ends when its run is deleted.
 - A key is for a generator, unless it's made with `"for": "board"`. A generator's key posts its

@@ -2,7 +2,7 @@
 
 An HTTP service for sizing trunk groups. It routes simulated calls over a first-choice group and
 ordered alternates, keeps each group's reserved circuits from overflow traffic, streams occupancy to
-wall boards, and exports hourly blocking figures.
+wall boards, exports hourly blocking figures, and finds how many circuits a group needs.
 
 Build it with `stet build`, and run `tmp/main`. It listens on `HOST` and `PORT` (127.0.0.1:8080), and
 keeps its data in the folder `DATA` (data). It belongs on a trusted network, since anyone who can reach
@@ -63,6 +63,34 @@ A load starts with every circuit idle, so at first it blocks too little. Give it
 **warm up for at least five mean holding times**: 2 hours for 20-minute calls. Those hours are played
 first, at each demand's first rate. They aren't counted, but their calls keep their circuits.
 
+## Sizing a group
+
+Ask how many circuits the tandem needs, with all else as in that run, for no destination to lose more
+than 1% of its calls in the busy hour.
+
+```sh
+curl -s $api/runs/$run/sizings -H "$planner" --json '{"group": "tandem", "target": 0.01, "hours": [1]}'
+sleep 1
+curl -s $api/runs/$run/sizings -H "$planner"
+```
+
+`target` is at least 0 and less than 1. `hours` and `destinations` list those to judge, and default to
+all. A size meets the target if, in a replay with that size, each judged destination's blocked calls
+are at most that share of its offered calls, both summed over the judged hours. Sizes go from the
+group's reservation up to what the 100,000 circuits allow. A sizing is `searching`, and then:
+- `unreachable`, if the largest size misses the target.
+- Otherwise `found`. Its `circuits` meets the target, and one fewer misses it or is below the
+  reservation.
+
+**Blocking doesn't always fall as circuits are added,** so several sizes may fit that, and the one
+that's found may not be the smallest. The same question always gets the same answer.
+
+`worst` is the judged destination with the highest blocking at the size found, or at the largest if
+it's unreachable. A tie goes to the first in the network, and it's null if none had calls.
+
+A search plays the load up to 18 times, which takes a few minutes for the largest. Searches take turns
+with each other. No load waits for one, but on a small machine they slow it by sharing the processor.
+
 ## Routes
 
 | Route | What it does |
@@ -75,6 +103,7 @@ first, at each demand's first rate. They aren't counted, but their calls keep th
 | `POST /runs/:id/events` * | Route a batch of arrivals and releases, all or none. `at_ms` is simulated time since the run began, and defaults to the run's clock |
 | `POST /runs/:id/load` * | Play Poisson arrivals with exponential holding times, in the background, after any `warm_up_hours`. The run's `status` goes from `open` to `playing` to `finished` |
 | `POST /runs/:id/replays` | Play a seeded run again as a new one, with the `circuits` and `reserved` that you give by group name changed together |
+| `POST`, `GET /runs/:id/sizings` | Size one group of a seeded run in the background, or list the run's sizings, oldest first. Deleting the run deletes them |
 | `GET /runs/:id/board` † | A server-sent `changed` event at once, and whenever the run changes. At each, a wall board reads `GET /runs/:id` |
 | `GET /runs/:id/hours.csv` | A row for each hour and group |
 | `GET /runs/:id/destinations.csv` | A row for each hour and destination. A run that had traffic before this route existed gets 409 `no_destination_figures`, but its new replays have them |
@@ -96,7 +125,8 @@ and 1,000 destinations, each with up to 20 alternates. A run covers up to 744 ho
 1,000 events, and a load up to 1,000 demands, a million calls an hour and 50 million in all. A warm-up
 counts toward those hours and calls. A mean holding time is a second to a day. A call's id has up to
 256 bytes and any other name up to 64, and a network's name can't have a slash. A body may take 1 MiB
-for a batch, 4 MiB for a network and 8 MiB for a load, so send the largest as compact JSON.
+for a batch or a sizing, 4 MiB for a network and 8 MiB for a load, so send the largest as compact JSON.
+A run keeps up to 100 sizings.
 
 ## How sure it is
 
@@ -118,7 +148,8 @@ Of the one router that posted calls and seeded loads both use:
 Of routes:
 - A run starts with its network's groups, and a route for each destination: the first choice, and then
   the alternates as declared.
-- A call, posted or seeded, is offered on the run's route for its own destination.
+- A call, posted or seeded, is offered on the run's route for its own destination. It's counted
+  once for that destination and no other, as first choice, overflow or blocked.
 - A posted arrival's answer names the group that took it, and releasing the call frees one circuit
   there. Telling calls apart by their ids and keeping the clock are only tested.
 - A batch has one answer for each event, in order, and all of them are handed to the JSON writer.
@@ -130,19 +161,30 @@ Of seeded loads:
 - Each hour offers just the calls that are drawn from the load for that hour, whatever the groups and
   their reservations are. How they're drawn is only tested.
 - The end of a warm-up sets every count to zero, and keeps every call in progress. The arrivals that
-  are then counted are as many as were drawn for the counted hours so far. That the warm-up is played
-  in full, at the first rates, is only tested.
+  are then counted are as many as were drawn for the counted hours so far, in all and for each
+  destination. That the warm-up is played in full, at the first rates, is only tested.
 - A replay has its original's load, warm-up and routes, and groups that differ only in the circuits
-  and reservations that were named. So it's offered the same calls.
+  and reservations that were named. So it's offered the same calls. It has at most 100,000 circuits.
+
+Of sizings:
+- Sizes go from the group's reservation up to what the 100,000 circuits allow.
+- A size is shown as found only if its trial met the target, and one circuit fewer is below the
+  reservation or had a trial that missed. A search ends as unreachable only if the largest size's trial
+  missed. Each trial after the first at least halves the sizes in doubt.
+- A trial plays the run's own load and routes, on its groups with just that one resized. That it plays
+  the right hours and adds them up, and is saved with its own sizing, is only tested.
+- A trial is judged by a destination that was asked about, and no other such destination has higher
+  blocking. Working out how many blocked calls the target allows is only tested.
 
 Of every change to the stored data, by any route or job:
-- No change for one planner touches another's networks or runs.
+- No change for one planner touches another's networks, runs or sizings.
+- A change that saves a sizing changes no run.
 - A run gets at most one load, and only while it has no figures. It keeps its routes and its load
   until it's deleted.
-- Once an hour is over, its stored figures never change.
+- Once an hour is over, its stored figures never change, by group or by destination.
 
-Of privacy: when a planner reads their networks, runs or hourly figures, nobody else's make any
-difference to what's found, or not found. That proof (src/privacy.stet) trusts each handler to pass
+Of privacy: when a planner reads their networks, runs, hourly figures or sizings, nobody else's make
+any difference to what's found, or not found. That proof (src/privacy.stet) trusts each handler to pass
 its real caller, or for a board's key, its planner. It doesn't cover replies to writes, the list of
 keys, timing or running out of memory.
 
@@ -153,13 +195,20 @@ A change is refused unless:
   one call.
 - A run keeps its groups and their reservations.
 - A run's stored counts only rise from hour to hour, and end at its totals, in its clock's hour.
-- The planner has at most 100 networks and 100 runs.
+- Each hour's destinations have as many calls in all as its groups do, of each kind: first choice,
+  overflow and blocked.
+- The planner has at most 100 networks and 100 runs, and a run at most 100 sizings.
 
 ### Only tested
 
 - That valid networks, batches, loads and replays are accepted. On generated networks, their answers,
-  the board's figures and the CSV are compared with a plain model (src/model.tests). That includes
+  the board's figures and the CSVs are compared with a plain model (src/model.tests). That includes
   which hour a call counts in, and that a warm-up plays as repeated first hours do.
+- That a found size meets its target when it's replayed, and one fewer doesn't: against that model, and
+  by real replays in test/sizing.py. Also that the same question gets the same answer, even after a
+  crash, that no load waits for a search, and that deleting a run stops its searches.
+- That runs from before there were figures by destination keep their figures, and can be replayed and
+  sized (test/upgrade.py).
 - Seeded traffic: its rates, order and holding times, its blocking against Erlang B and the theory of
   trunk reservation, and that a seed gives the same calls as in earlier releases.
 - That a load is played to its end, with the same figures after a crash, even in its warm-up.
