@@ -173,8 +173,8 @@ Of sizings:
   missed. Each trial after the first at least halves the sizes in doubt.
 - A trial plays the run's own load and routes, on its groups with just that one resized. That it plays
   the right hours and adds them up, and is saved with its own sizing, is only tested.
-- A trial is judged by a destination that was asked about, and no other such destination has higher
-  blocking. Working out how many blocked calls the target allows is only tested.
+- A trial's verdict rests on one of the judged destinations, and none of the others has higher
+  blocking. Telling which are judged, and how many blocked calls the target allows, are only tested.
 
 Of every change to the stored data, by any route or job:
 - No change for one planner touches another's networks, runs or sizings.

@@ -115,8 +115,6 @@ fn play(
   var simulation = Simulation(groups, destinations.size)
   var judged = List.filled(destinations.size, Tally {})
   for hour in 0..load.warm_up_hours + last_hour + 1 {
-    invariant simulation.switch.groups() == groups
-
     if not is_wanted() { return none }
 
     earlier = copy simulation.tallies

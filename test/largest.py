@@ -119,7 +119,8 @@ if __name__ == "__main__":
         fill_every_circuit()
 
         seeded = post_largest_load()
-        replay = "/runs/" + timed("replay it", lambda: call("POST", seeded + "/replays", {}))["run"]["id"]
+        created = timed("replay it", lambda: call("POST", seeded + "/replays", {}))
+        replay = "/runs/" + created["run"]["id"]
 
         # Live requests are answered while both are still playing.
         live = new_run()

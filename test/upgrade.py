@@ -51,12 +51,14 @@ def has_no_figures(run):
 
 
 def post_arrival(run, destination):
-    call("POST", run + "/events", {"events": [{"type": "arrival", "call": "b", "destination": destination}]})
+    arrival = {"type": "arrival", "call": "b", "destination": destination}
+    call("POST", run + "/events", {"events": [arrival]})
 
 
 def check_sizings(run):
-    for question in [{"target": 0.01}, {"target": 0.01, "hours": [1]}, {"target": 0}, {"target": 0.9}]:
-        call("POST", run + "/sizings", {"group": "tandem", "destinations": ["leeds", "york"], **question})
+    judged = {"group": "tandem", "destinations": ["leeds", "york"]}
+    for target, hours in [(0.01, None), (0.01, [1]), (0, None), (0.9, None)]:
+        call("POST", run + "/sizings", {**judged, "target": target, "hours": hours})
     call("POST", run + "/sizings", {"group": "tandem", "target": 0.01})
     assert [(it["status"], it["circuits"], *it["worst"].values()) for it in await_sizings(run)] == [
         ("found", 46, "york", 1052, 9),
