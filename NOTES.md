@@ -1,8 +1,11 @@
 # Notes
 
 ## Open questions about the spec
-- Should a planner be able to delete one sizing? The ticket gives no way to, so a run's 101st sizing
-  gets 409, and the first 100 stay. To ask more, size a replay of the run.
+- What should happen when a destination already lists the last resort, as its first choice or as an
+  alternate? The ticket lets any group be the last resort, and offers it every destination's refused
+  calls, after all the others. But rules 2 and 4 forbid moving it to the end, or trying it again. So it
+  keeps its declared place and is tried once, and may take a call ahead of that destination's later
+  alternates. A second try could never carry the call, and would only add to `overflow_offered`.
 
 ## Rules that must always hold
 1. An overflow call seizes a circuit only when the group's idle circuits exceed its reservation.
@@ -15,22 +18,28 @@
 6. Replaying a seed offers the very same calls, whatever the circuits and reservations are.
 7. Nobody sees or changes another planner's networks, runs and sizings.
 8. An hour's figures never change once it's over, and a run's hours add up to its totals.
-9. A run keeps the groups, reservations and routes that it started with, and its load once it has one.
-10. A load with no warm-up, and any replay of an old run, gives the same figures as in earlier releases.
+9. A run keeps the groups, reservations, routes and last resort that it started with, and its load
+   once it has one. Its replays and sizings have that same last resort.
+10. On a network with no last resort, posted calls and a load with no warm-up give the same answers and
+    figures as in earlier releases. So does every old run, and any replay of one.
 11. A board's key never changes anything, and never shows another planner's work.
 12. Every counted arrival is counted once for its own destination, so each hour's figures by
     destination add up to those by group.
 13. A size that was found meets its target when it's replayed, and one circuit fewer misses it or is
     below the reservation. The same question always gets the same answer.
 14. A sizing changes no run.
+15. A group takes a call as the last resort only after the call's first choice and alternates have all
+    refused it, and then as overflow. No call is blocked until the last resort has refused it too.
 
 ## Other rules that a user would notice
 - Accounts share nothing, so a team has to share an account. Anyone who can reach the server may sign
   up.
-- A blocked call counts against its first-choice group. The alternates that refused it show it as
-  overflow offered and not carried.
+- A blocked call counts against its first-choice group. The alternates and the last resort that refused
+  it show it as overflow offered and not carried.
 - A route that lists a group twice is refused when it's defined, and so is a reservation that's larger
   than its group. A group may have no circuits, as for an outage.
+- A `last_resort` that isn't one of the network's groups gets a 400 that names `last_resort`, even if a
+  destination lists that missing group too. A null one is the same as none, and isn't shown.
 - Changing or deleting a network doesn't affect its runs, or their replays.
 - A run takes posted events or one load, never both, even if the events were only releases. A posted
   run stays open until it's deleted, and can't be replayed: post its trace to a new run.
@@ -67,6 +76,7 @@
   null `hours` or `destinations` is the same as leaving it out.
 - A sizing of a run with no load gets 409 `no_load`, even if its group, hours or destinations are
   unknown too.
+- A single sizing can't be deleted, so a run's 101st gets 409. To ask more, size a replay of the run.
 - A run's sizings may end in any order, and a small one can take as long as a large one that's ahead
   of it.
 - A board moves once for each posted batch or each counted hour of a load, and may skip to the latest
