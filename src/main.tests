@@ -14,7 +14,8 @@ with scenarios
 fn set_up_customer(name: Str) -> Customer {
   (owner, spare) = (sign_up(name), log_in(name))
   ((board, _), (spare_board, spare_key)) = (new_board(owner), new_board(owner))
-  _ = owner.put("/networks/{name}", north.replace("tandem", "{name} tandem"))
+  network = north.trim_suffix("}") + `,"last_resort":"tandem"}`
+  _ = owner.put("/networks/{name}", network.replace("tandem", "{name} tandem"))
   run = new_run(owner, name)
   _ = post_events(owner, run, [arrival_of("{name} 1", "york"), arrival_of("{name} 2", "york")])
   _ = post_events(owner, run, [release_of("{name} 1", 4_000_000)])

@@ -15,9 +15,10 @@ pub data Destination is Json { name: Name, first_choice: Name, alternates: Alter
 
 type Groups = List<Group> where 1 <= it.size <= 200, "must have 1 to 200 groups"
 type Destinations = List<Destination> where 1 <= it.size <= 1_000, "must have 1 to 1000 entries"
-pub data Network is Json { groups: Groups, destinations: Destinations }
+pub data Network is Json { groups: Groups, destinations: Destinations, last_resort: Name? = none }
 
-// The groups that a call tries, as positions in its network's list. The first choice comes first.
+// The groups that a call tries, as positions in its network's list. The first choice comes first,
+// and the rest are overflow. To the switch, a last resort is just one more alternate.
 pub data Route { groups: List<Size> }
   where groups.size >= 1 and every i in 0..groups.size {
     every earlier in 0..i { groups[earlier] != groups[i] }
@@ -31,6 +32,10 @@ pub fn Network.check(self) {
 
   if @groups.sum(group => Int(group.circuits)) > max_circuits {
     fail invalid("groups", "must have at most {max_circuits} circuits in all")
+  }
+
+  if @last_resort is some(name) and @position_of(name) is none {
+    fail invalid("last_resort", "isn't one of the network's groups")
   }
 
   _ = @routes()
@@ -61,6 +66,9 @@ fn Network.route_to(self, destination: Destination) -> Route {
     groups.push(position)
   }
 
+  // No call tries a group twice, so a last resort that's already listed stays where it is.
+  if @last_resort is some(name) { groups.push_unique(@known_position(name)) }
+
   Route { groups }
 }
 
@@ -85,11 +93,23 @@ pub spec fn Network.is_routed_by(self, routes: Map<Text, Route>) -> Bool {
   } and every name, _ in routes { @destinations.any(destination => destination.name == name) }
 }
 
-// A route is the first choice and then the alternates, in their declared order.
+// A route is the first choice and then the alternates, in their declared order. After those comes
+// the last resort, unless there's none or it's one of them.
 spec fn Network.is_route_to(self, destination: Destination, route: Route) -> Bool {
-  route.groups.size == 1 + destination.alternates.size
+  declared = 1 + destination.alternates.size
+  ends_rightly = if @last_resort is some(name) and not destination.lists(name) {
+    route.groups.size == declared + 1 and @groups.get(route.groups[declared])?.name == name
+  } else {
+    route.groups.size == declared
+  }
+
+  ends_rightly
     and @groups.get(route.groups[0])?.name == destination.first_choice
     and every i in 0..destination.alternates.size {
       @groups.get(route.groups[i + 1])?.name == destination.alternates[i]
     }
+}
+
+spec fn Destination.lists(self, group_name: Str) -> Bool {
+  @first_choice == group_name or @alternates.any(alternate => alternate == group_name)
 }

@@ -31,6 +31,25 @@ test "a route can't repeat a group, or name one that's missing" {
   expect fault_in(to_york("d", [])) == "destinations[0]"
 }
 
+test "a last resort ends each route that doesn't list it, and keeps its place in the others" {
+  routes = ["a", "b", "c"].map(name => {
+    Network { ..to_york("b", ["c"]), last_resort: name }.routes()["york"].groups
+  })
+
+  expect routes == [[1, 2, 0], [1, 2], [1, 2]]
+  expect Network { ..to_york("b", []), last_resort: "a" }.routes()["york"].groups == [1, 0]
+  expect Network { ..to_york("b", ["c", "a"]), last_resort: "c" }.routes()["york"].groups
+    == [1, 2, 0]
+}
+
+test "a last resort has to be one of the groups, and excuses no repeat" {
+  expect fault_in(Network { ..to_york("a", ["b"]), last_resort: each("a", "b", "c") }) is none
+  expect fault_in(Network { ..to_york("a", []), last_resort: each("d", "A", "york") })
+    == "last_resort"
+  expect fault_in(Network { ..to_york("a", ["d"]), last_resort: "d" }) == "last_resort"
+  expect fault_in(Network { ..to_york("a", ["b", "b"]), last_resort: "b" }) == "destinations[0]"
+}
+
 test "names are unique" {
   york = to_york("a", [])
   expect fault_in(Network { ..york, groups: [group("a"), group("a")] }) == "groups[1].name"
