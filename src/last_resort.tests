@@ -3,10 +3,13 @@ import json
 import server/scenarios { TestClient, kill, start }
 import ./network { Destination, Group, Network }
 import ./scenes {
-  arrival_of, destinations_of, hours_of, new_run, post_events, release_of, sign_up, with_server,
+  arrival_of, await_finish, await_sizings, calls_to, destinations_of, hours_of, new_run,
+  post_events, release_of, replayed, sign_up, town, town_load, with_server,
 }
 
 with scenarios
+
+// ## Posted calls
 
 const county: Str = `{"groups":[`
   + `{"name":"direct","circuits":1,"reserved":0},`
@@ -133,5 +136,59 @@ test "a destination that lists the last resort tries it once, where it's listed"
     // Its own first-choice calls still get its reserved circuit.
     expect carriers(ann, run, [("e", "leeds"), ("f", "leeds")]) == ["spare", "blocked"]
     expect hours_of(ann, run)[3] == "0,spare,2,1,2,1,3,1,2,1,0.500000"
+  })
+}
+
+// ## Seeded loads
+
+// Defines "town" with a last resort, and returns the path of a run on it that has played
+// `town_load`.
+fn played_town_with_spare(client: TestClient) -> Text {
+  plain = json.decode<Network>(town) catch _ { panic("it's valid") }
+  groups = plain.groups + [Group { name: "spare", circuits: 10, reserved: 0 }]
+  define(client, "town", json.encode(Network { ..plain, groups, last_resort: "spare" }))
+  run = new_run(client, "town")
+  expect client.post("{run}/load", town_load).status() == 202
+  await_finish(client, run)
+  run
+}
+
+test "a load's calls overflow to the last resort" {
+  with_server(() => {
+    ann = sign_up("ann")
+    run = played_town_with_spare(ann)
+    expect hours_of(ann, run).filter(row => row.contains("spare"))
+      == ["0,spare,10,0,0,0,20,20,20,0,", "1,spare,10,0,0,0,189,143,143,0,"]
+    expect destinations_of(ann, run)[1..] == [
+      "0,york,395,332,63,0,0.000000",
+      "0,leeds,359,356,3,0,0.000000",
+      "0,hull,20,16,4,0,0.000000",
+      "1,york,657,381,247,29,0.044140",
+      "1,leeds,391,363,13,15,0.038363",
+      "1,hull,35,17,16,2,0.057143",
+    ]
+  })
+}
+
+test "replays and sizings keep the last resort once its network is gone, and can resize it" {
+  with_server(() => {
+    ann = sign_up("ann")
+    run = played_town_with_spare(ann)
+    expect ann.delete("/networks/town").status() == 204
+    kill()
+    start([])
+
+    expect ann.post("{run}/sizings", `{"group":"spare","target":0.01}`).status() == 202
+    sized = await_sizings(ann, run)
+    expect sized.text_at("sizings.0.status") == "found" and sized.int_at("sizings.0.circuits") == 16
+    expect sized.json_at("sizings.0.worst") == `{"destination":"leeds","offered":750,"blocked":7}`
+
+    closed = replayed(ann, run, `{"circuits":{"spare":0}}`)
+    expect ["york", "leeds", "hull"].map(place => calls_to(ann, closed, place, [0, 1]).1)
+      == [156, 31, 22]
+
+    // A replay passes it on to its own replays.
+    reopened = replayed(ann, closed, `{"circuits":{"spare":10}}`)
+    expect hours_of(ann, reopened) == hours_of(ann, run)
   })
 }

@@ -33,19 +33,26 @@ fn Model.arrive(edit self, call: Str, to: Str) -> Text? {
   destination = @network.destinations.first_where(it => it.name == to) else panic("no such place")
   first_try = @tries.size
   for name in [destination.first_choice] + destination.alternates {
-    group = @network.groups.first_where(it => it.name == name) else panic("no such group")
-    is_overflow = name != destination.first_choice
-    has_room = group.circuits - @busy(name) > if is_overflow { group.reserved } else { 0 }
-    fate = if has_room { Fate.carried } else { Fate.refused }
-    @tries.push(Try { hour: @hour(), to, group: name, is_overflow, fate })
-    if has_room {
-      @carriers[call] = name
-      return name
-    }
+    if @offer(call, to, name, is_overflow: name != destination.first_choice) { return name }
+  }
+
+  last_resort = copy @network.last_resort
+  if last_resort is some(name) and not @tries[first_try..].any(it => it.group == name) {
+    if @offer(call, to, name, is_overflow: true) { return name }
   }
 
   @tries[first_try].fate = :blocked
   none
+}
+
+// Returns whether the group carries the call.
+fn Model.offer(edit self, call: Str, to: Str, name: Str, is_overflow: Bool) -> Bool {
+  group = @network.groups.first_where(it => it.name == name) else panic("no such group")
+  has_room = group.circuits - @busy(name) > if is_overflow { group.reserved } else { 0 }
+  fate = if has_room { Fate.carried } else { Fate.refused }
+  @tries.push(Try { hour: @hour(), to, group: name, is_overflow, fate })
+  if has_room { @carriers[call] = name }
+  has_room
 }
 
 // Returns a group's five counts among `tries`, in the order that the server shows them.
@@ -125,7 +132,9 @@ type Few = Int where 0 <= it <= 2
 type Trunk = west | east | north
 type Place = york | hull | leeds
 data Shape { open: Few, reserved: Few }
-data Plan { shapes: [Shape; 3], routes: [[Trunk; 3]; 3] }  // A route's repeats are left out.
+
+// A route's repeats are left out.
+data Plan { shapes: [Shape; 3], routes: [[Trunk; 3]; 3], last_resort: Trunk? }
 
 fn Plan.network(self) -> Network {
   groups = Trunk.all.map(trunk => {
@@ -139,7 +148,7 @@ fn Plan.network(self) -> Network {
     Destination { name: place.name, first_choice: names[0], alternates: names[1..].map(it => it) }
   })
 
-  Network { groups, destinations }
+  Network { groups, destinations, last_resort: @last_resort?.name }
 }
 
 fn run_on(client: TestClient, network: Network) -> Text {
