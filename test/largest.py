@@ -22,7 +22,11 @@ def define_network():
         }
         for d in range(DESTINATIONS)
     ]
-    call("PUT", "/networks/largest", {"groups": groups, "destinations": destinations})
+
+    # Most routes get the last resort as a 22nd group, and the rest already list it.
+    network = {"groups": groups, "destinations": destinations, "last_resort": name("g", 0)}
+    call("PUT", "/networks/largest", network)
+    assert call("GET", "/networks/largest") == network
 
 
 def new_run():
@@ -73,6 +77,9 @@ def fill_every_circuit():
     shown = call("GET", run)
     assert all(group["busy"] == CIRCUITS for group in shown["groups"])
     assert shown["run"]["blocked"] == 1000
+
+    # The last resort refused each blocked call once, five of them as their first choice.
+    assert shown["groups"][0]["overflow_offered"] == 995
     check_hours(run, HOURS)
     timed("delete 100,000 calls", lambda: call("DELETE", run))
 
