@@ -26,6 +26,8 @@ pub data Route { groups: List<Size> }
 
 // Fails with a 400 that names the field at fault, unless calls can be routed over this network.
 pub fn Network.check(self) {
+  claim if succeeds and @last_resort is some(name) { @groups.any(group => group.name == name) }
+
   for i, group in @groups {
     if @position_of(group.name) != i { fail invalid("groups[{i}].name", "is used twice") }
   }
@@ -45,6 +47,11 @@ pub fn Network.check(self) {
 pub fn Network.routes(self) -> Map<Text, Route> {
   claim if succeeds { @is_routed_by(result) }
 
+  // The harm to avoid: a destination showing losses because it missed the last resort.
+  claim if succeeds and @last_resort is some(name) {
+    every _, route in result { route.groups.any(at => @groups.get(at)?.name == name) }
+  }
+
   var routes = Map<Text, Route>()
   for i, destination in @destinations {
     if routes.has(destination.name) { fail invalid("destinations[{i}].name", "is used twice") }
@@ -58,6 +65,11 @@ pub fn Network.routes(self) -> Map<Text, Route> {
 
 fn Network.route_to(self, destination: Destination) -> Route {
   claim if succeeds { @is_route_to(destination, result) }
+
+  // The harm to avoid: the last resort cutting in ahead of a group that the destination lists.
+  claim if succeeds {
+    every at in result.groups[..result.groups.size - 1] { destination.lists(@groups[at].name) }
+  }
 
   var groups: List<Size> = [@known_position(destination.first_choice)]
   for name in destination.alternates {
