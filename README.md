@@ -63,6 +63,16 @@ A load starts with every circuit idle, so at first it blocks too little. Give it
 **warm up for at least five mean holding times**: 2 hours for 20-minute calls. Those hours are played
 first, at each demand's first rate. They aren't counted, but their calls keep their circuits.
 
+## A last resort
+
+Give a network `"last_resort": "spare"`, beside its `groups` and `destinations`, and that group is
+offered every call that its first choice and alternates have all refused. The call is overflow there, so
+the group's reservation applies, and it still counts against its first choice if it's blocked. A run,
+its replays and its sizings keep the last resort that the network had when the run started.
+
+The last resort may be any of the network's groups, and doesn't count toward the 20 alternates. **A
+destination that already lists it tries it just once, where it's listed.**
+
 ## Sizing a group
 
 Ask how many circuits the tandem needs, with all else as in that run, for no destination to lose more
@@ -147,7 +157,10 @@ Of the one router that posted calls and seeded loads both use:
 
 Of routes:
 - A run starts with its network's groups, and a route for each destination: the first choice, and then
-  the alternates as declared.
+  the alternates as declared, and then any last resort that isn't one of those. So every route has the
+  last resort, and where it isn't listed, it takes a call only after all the others have refused.
+- A network is accepted only if its last resort, if it has one, is one of its groups. That the 400
+  names `last_resort` is only tested.
 - A call, posted or seeded, is offered on the run's route for its own destination. It's counted
   once for that destination and no other, as first choice, overflow or blocked.
 - A posted arrival's answer names the group that took it, and releasing the call frees one circuit
@@ -203,12 +216,15 @@ A change is refused unless:
 
 - That valid networks, batches, loads and replays are accepted. On generated networks, their answers,
   the board's figures and the CSVs are compared with a plain model (src/model.tests). That includes
-  which hour a call counts in, and that a warm-up plays as repeated first hours do.
+  which hour a call counts in, and that a warm-up plays as repeated first hours do. The networks are
+  generated with and without a last resort.
 - That a found size meets its target when it's replayed, and one fewer doesn't: against that model, and
   by real replays in test/sizing.py. Also that the same question gets the same answer, even after a
   crash, that no load waits for a search, and that deleting a run stops its searches.
 - That runs from before there were figures by destination keep their figures, and can be replayed and
   sized (test/upgrade.py).
+- That networks and runs from before there was a last resort are as they were, and that those runs and
+  their replays don't gain one (test/upgrade_last_resort.py).
 - Seeded traffic: its rates, order and holding times, its blocking against Erlang B and the theory of
   trunk reservation, and that a seed gives the same calls as in earlier releases.
 - That a load is played to its end, with the same figures after a crash, even in its warm-up.
