@@ -1,5 +1,60 @@
 # Reviews
 
+## 2027-01-07: a second review, after sizings and the last resort
+**One small bug was found, in an error's field.** No call was routed or counted wrongly.
+
+### The bug
+A replay's 400 names the wrong field when a reservation is over 100,000.
+- The input: `POST /runs/:id/replays` with
+  `{"circuits": {"tandem": 200000}, "reserved": {"tandem": 150000}}`, on TICKET.md's run T.
+- The right answer: a 400 that names `circuits`. NOTES.md says that a replay with both too many
+  circuits and too large a reservation gets that one, and 99,999 with 100,000 reserved does.
+- What it did: a 400 that names `reserved.tandem`.
+
+### For the owner to decide
+README.md or NOTES.md allows each of these, but each could hurt a planner.
+
+1. **Should a network be refused if it lists its last resort ahead of another alternate?** Give `direct`
+   no circuits, and `tandem` and `spare` one each, with `spare` the last resort. York has `direct`,
+   `spare`, `tandem`, and Hull has only `direct`. York's call takes `spare` while `tandem` is idle, and
+   then Hull's is blocked. The ticket's first "must hold" would have carried both. This is the open
+   question in NOTES.md.
+2. **Should a sizing say `unreachable` when the run already meets the target?** Take `direct` (26) and
+   `tandem` (30, with 3 reserved), york (`direct`, then `tandem`) and leeds (`tandem`). With seed 143,
+   `warm_up_hours` 1, york [400], leeds [450] and holds of 180 s, york loses no calls and leeds 8 of
+   458, which meets 0.02. Sizing `direct` for 0.02 ends `unreachable`, since leeds loses 10 at the
+   largest size. That happened for 4 of the 815 seeds whose runs met the target.
+3. **Should a small sizing wait for large ones?** Sizing T's `spare` takes 0.02 s. It took 86 s while
+   its planner had two searches going on a load of 50 million calls, and 9 s behind other planners'.
+4. **Should a network's name that's too long get a 400?** `PUT /networks/` with a 65-byte name gets 404
+   "name: it wasn't found", which doesn't tell of the limit. A group's name gets a 400 that does.
+
+### What was tried
+All of it was on the built server.
+- 20,000 random events on 200 networks, with and without a last resort, against a model written from
+  the spec, with refused batches, the edges of hours and kills. Every answer and CSV count agreed.
+- 600 random sizings on 150 loads. Replays confirmed each size, the size below it and `worst`. Each
+  load gave the same CSVs with its last resort written out as a final alternate.
+- Targets such as -0, 1e-9223372036854775808 and one of 900,000 digits, misspelled and repeated fields,
+  and names with quotes, formulas, line breaks and NUL.
+- The largest network, batch, load and CSVs, and 100 sizings that each list 1,000 destinations. Loads
+  and downloads during large searches, on four cores and on one.
+- Strangers and each kind of key on the runs' routes, 130 sizings from 16 callers, a load racing
+  events, and 1,500 batches that were each sent twice under one key.
+- Fourteen kills and shutdowns during searches, deleting a run and an account during them, a second
+  server on the same data, and data behind a link.
+- A store that's cut short. After a clean stop it's refused. After a kill the server starts without the
+  changes that were cut off, and logs only that it removed a torn line. That's the library's way.
+
+### What the claims permit
+These slips passed `stet prove`, and `stet test` caught each one:
+- A network that has a last resort is saved without being checked.
+- A posted call's answer loses its group on the way to the reply.
+- The counted hours start with idle circuits, after a warm-up that was played in full.
+- A search is given groups with no reservations, and so starts from 0.
+- Every trial is recorded as having met its target.
+- An unreachable sizing is shown as `found`.
+
 ## 2027-01-07: an independent review
 **No bug was found.** These were tried on the built server:
 - 13,600 random events on 150 networks against a model written from SPEC.md, with refused batches,
