@@ -156,16 +156,18 @@ Of the one router that posted calls and seeded loads both use:
   `carried` plus its `blocked`.
 
 Of routes:
-- A run starts with its network's groups, and a route for each destination: the first choice, and then
-  the alternates as declared, and then any last resort that isn't one of those. So every route has the
-  last resort, and where it isn't listed, it takes a call only after all the others have refused.
-- A network is accepted only if its last resort, if it has one, is one of its groups. That the 400
-  names `last_resort` is only tested.
+- A run starts with its network's groups, and a route for each destination: its first choice, and then
+  its alternates in their declared order.
+- If the network has a last resort, every route has it. It comes last, unless the destination already
+  lists it.
+- No run starts with a last resort that isn't one of its groups. That such a network is refused when
+  it's defined is only tested.
 - A call, posted or seeded, is offered on the run's route for its own destination. It's counted
   once for that destination and no other, as first choice, overflow or blocked.
-- A posted arrival's answer names the group that took it, and releasing the call frees one circuit
-  there. Telling calls apart by their ids and keeping the clock are only tested.
-- A batch has one answer for each event, in order, and all of them are handed to the JSON writer.
+- Releasing a posted call frees one circuit, on the group that took it. Telling calls apart by their
+  ids and keeping the clock are only tested.
+- A batch's reply has one answer for each event, in order, with that event's call id. That it shows
+  the right outcome and group is only tested.
 
 Of seeded loads:
 - A group's busy count is the number of calls in progress on it. An arrival finds the circuits of
@@ -173,21 +175,24 @@ Of seeded loads:
   That the end of an hour frees none early is only tested.
 - Each hour offers just the calls that are drawn from the load for that hour, whatever the groups and
   their reservations are. How they're drawn is only tested.
-- The end of a warm-up sets every count to zero, and keeps every call in progress. The arrivals that
-  are then counted are as many as were drawn for the counted hours so far, in all and for each
-  destination. That the warm-up is played in full, at the first rates, is only tested.
+- No warm-up call is counted: a run has as many arrivals as were drawn for its counted hours so far,
+  in all and for each destination. That the warm-up is played in full, at the first rates, and that
+  its calls keep their circuits into hour 0, is only tested.
 - A replay has its original's load, warm-up and routes, and groups that differ only in the circuits
   and reservations that were named. So it's offered the same calls. It has at most 100,000 circuits.
 
-Of sizings:
+Of sizings, where a *trial* is one playing of the load with one size:
 - Sizes go from the group's reservation up to what the 100,000 circuits allow.
-- A size is shown as found only if its trial met the target, and one circuit fewer is below the
-  reservation or had a trial that missed. A search ends as unreachable only if the largest size's trial
-  missed. Each trial after the first at least halves the sizes in doubt.
-- A trial plays the run's own load and routes, on its groups with just that one resized. That it plays
-  the right hours and adds them up, and is saved with its own sizing, is only tested.
-- A trial's verdict rests on one of the judged destinations, and none of the others has higher
-  blocking. Telling which are judged, and how many blocked calls the target allows, are only tested.
+- A trial plays the run's own load and routes, on its groups with just that one resized.
+- A trial is judged by the destination with the highest blocking, among those that were asked about.
+- A search finds a size only if its trial met the target, and one circuit fewer missed it or is below
+  the reservation. It ends as unreachable only if the largest size missed.
+- Each trial after the first at least halves the sizes in doubt.
+
+Those steps are proved one by one, and **that a sizing's answer is right as a whole is only tested.**
+The proofs don't cover giving a search its run's groups, picking the judged hours and destinations,
+adding up their calls, working out how many blocked calls the target allows, or recording each trial's
+result.
 
 Of every change to the stored data, by any route or job:
 - No change for one planner touches another's networks, runs or sizings.
@@ -214,10 +219,10 @@ A change is refused unless:
 
 ### Only tested
 
-- That valid networks, batches, loads and replays are accepted. On generated networks, their answers,
-  the board's figures and the CSVs are compared with a plain model (src/model.tests). That includes
-  which hour a call counts in, and that a warm-up plays as repeated first hours do. The networks are
-  generated with and without a last resort.
+- That valid networks, batches, loads, replays and sizings are accepted. On generated networks, their
+  answers, the board's figures and the CSVs are compared with a plain model (src/model.tests). That
+  includes which hour a call counts in, and that a warm-up plays as repeated first hours do. The
+  networks are generated with and without a last resort.
 - That a found size meets its target when it's replayed, and one fewer doesn't: against that model, and
   by real replays in test/sizing.py. Also that the same question gets the same answer, even after a
   crash, that no load waits for a search, and that deleting a run stops its searches.
