@@ -1,5 +1,60 @@
 # Reviews
 
+## 2027-01-07: a third review, of full servers, upgrades, keys and feeds
+**Two bugs were found: a small server that's full can't be emptied, and some errors lack their field.**
+No call was routed or counted wrongly, and no data was lost. The second review's bug is still there.
+
+### The bugs
+1. **Once a small server's memory is full, large runs can't be deleted, so all planners are shut out.**
+   - The input: start it with `STET_MEMORY=256M`. Ann defines 200 groups of 500 circuits with 1 reserved,
+     and 1,000 destinations with 20 alternates each. She plays a load with a demand for each one, of 2
+     calls an hour for 744 hours and holds of 900 s. She posts 14 replays with `{}`, which all get 201
+     and fill the memory. Then she sends `DELETE /runs/:id` for each of her runs.
+   - The right answer: 204, and room for others again. Deleting is a planner's only way to make room,
+     and it works on a full server of 768M, 1G or 2G, or at 256M with a load of 168 hours.
+   - What it did: all 15 deletions got 507 `memory`, and did again 70 s later and after a restart. Bob's
+     `POST /runs` got 507 throughout. Ann's `DELETE /me` got 204, but her runs weren't removed: the log
+     said that the clean-up was stuck, and Bob still got 507 after 45 s. One more restart cleared it.
+     With `STET_MEMORY=512M` and 30 replays, deletions got 507 until the first restart.
+2. **The 400s for a key's label, and for a new account's name or password, have no `field`.**
+   - The input: `POST /keys` with a `label` of 201 characters, or `POST /join` with the `password`
+     "short" or the `name` "q ".
+   - The right answer: a 400 whose `field` is `label`, `password` or `name`. README.md says that an error
+     has "the `field` at fault if there is one", and a missing `label` does get one.
+   - What it did: `bad_label`, `bad_password` and `bad_name`, each with only a `message`.
+
+### For the owner to decide
+1. **Should `POST /keys` refuse a field that it doesn't know?** Networks, events and replays do. With
+   `"purpose": "board"` or `"For": "board"`, it answers 201 with a generator's key, and the reply says
+   so. That key, meant for a shared screen, then posted a release that moved a run's clock to hour 743.
+   An `expires_at` is ignored in the same way.
+2. **Should a small load wait for its planner's large ones?** A load that takes 0.03 s took 62 s behind
+   30 replays of 50 million calls, and a planner may queue 98. Other planners' loads weren't held up.
+   NOTES.md tells of such a wait only for sizings.
+3. **Should one account be able to store 3.2 GB?** That's bug 1's run and 99 replays. The owner accepted
+   1.3 GB, before there were figures by destination. Replays are accepted even if they won't fit, and
+   then stay `playing`, with nothing in the run to say why.
+
+### What was tried
+All of it was on the built server.
+- Upgrades from three earlier releases, built from their commits, one at a time and in a chain. Each was
+  killed during a load, and the latest during a sizing too. The figures, calls in progress, keys and
+  sizings came out as on an undisturbed server. Going back a release is refused, and loses nothing.
+- A disk that refuses writes during a load and a sizing. A batch got 507 and left no trace, and both
+  jobs ended with the right answers once there was room.
+- All 10,000 sizings that a planner may keep, with a kill. Each had the right answer, in its order.
+- 1,000 targets at or next to a destination's blocking, with up to 40 digits and in five notations,
+  against exact fractions.
+- The largest CSVs with names that need the most escaping (119 MB), 16 at once, and eight batches at
+  once that each span 744 hours.
+- 20 million events under idempotency keys. Their replies kept about 240 MB after the run was deleted.
+- 105 feeds on one key, of which five got 429, 500 reconnections, and an idle feed. A session's feed
+  ended 29 s after its logout, which is the library's way.
+- Keys on the account routes, forms and other content types, HEAD, odd network names in a path, dialling
+  codes such as +44 and 0113 in the CSVs, and README.md's commands.
+
+A change of the machine's clock wasn't tried.
+
 ## 2027-01-07: a second review, after sizings and the last resort
 **One small bug was found, in an error's field.** No call was routed or counted wrongly.
 
