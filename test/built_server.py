@@ -5,6 +5,7 @@ import json
 import os
 import subprocess
 import time
+import urllib.error
 import urllib.request
 
 headers = {"content-type": "application/json"}
@@ -22,19 +23,31 @@ def restart(server):
     return timed("restart", start)
 
 
+def session(path, name):
+    """Returns the header that makes a call this planner's, to pass as `extra`."""
+    token = call("POST", path, {"name": name, "password": "a long password"})["token"]
+    return {"authorization": f"Bearer {token}"}
+
+
 def sign_in(path):
-    token = call("POST", path, {"name": "ann", "password": "a long password"})["token"]
-    headers["authorization"] = f"Bearer {token}"
+    headers.update(session(path, "ann"))
 
 
-def send(method, path, body=None):
+def send(method, path, body=None, extra={}):
     data = None if body is None else json.dumps(body).encode()
-    request = urllib.request.Request(os.environ["URL"] + path, data, headers, method=method)
+    request = urllib.request.Request(os.environ["URL"] + path, data, headers | extra, method=method)
     return urllib.request.urlopen(request, timeout=120)
 
 
-def call(method, path, body=None):
-    return json.loads(send(method, path, body).read() or "null")
+def call(method, path, body=None, extra={}):
+    return json.loads(send(method, path, body, extra).read() or "null")
+
+
+def status_of(method, path, body=None, extra={}):
+    try:
+        return send(method, path, body, extra).status
+    except urllib.error.HTTPError as refusal:
+        return refusal.code
 
 
 def csv_rows(path):

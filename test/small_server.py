@@ -1,0 +1,89 @@
+"""What the scripts about memory share: a server with a limit, and loads that fill it."""
+import os
+import shutil
+import time
+
+from built_server import (
+    await_true, call, headers, restart, session, sign_in, start, status_of
+)
+
+PAIR = {
+    "groups": [
+        {"name": "direct", "circuits": 26, "reserved": 0},
+        {"name": "tandem", "circuits": 30, "reserved": 3},
+    ],
+    "destinations": [
+        {"name": "york", "first_choice": "direct", "alternates": ["tandem"]},
+        {"name": "leeds", "first_choice": "tandem"},
+    ],
+}
+
+WIDE = {
+    "groups": [{"name": f"g{g}", "circuits": 500, "reserved": 1} for g in range(200)],
+    "destinations": [
+        {
+            "name": f"d{d}",
+            "first_choice": f"g{d % 200}",
+            "alternates": [f"g{(d + step) % 200}" for step in range(1, 21)],
+        }
+        for d in range(1000)
+    ],
+}
+
+WIDE_LOAD = {
+    "seed": 1,
+    "demands": [
+        {"destination": f"d{d}", "calls_per_hour": [2] * 744, "mean_hold_seconds": 900}
+        for d in range(1000)
+    ],
+}
+
+
+class SmallServer:
+    """A new server, where Ann is signed in and Bob has the network "pair"."""
+
+    def __init__(self, memory):
+        os.environ["STET_MEMORY"] = memory
+
+    def __enter__(self):
+        headers.pop("authorization", None)
+        self.process = start()
+        self.bob = session("/join", "bob")
+        sign_in("/join")
+        call("PUT", "/networks/pair", PAIR, self.bob)
+        return self
+
+    def __exit__(self, *_):
+        self.process.kill()
+        self.process.wait()
+        shutil.rmtree("data")
+
+    def restart(self):
+        self.process = restart(self.process)
+
+    def bobs_new_run(self):
+        return status_of("POST", "/runs", {"network": "pair"}, self.bob)
+
+    def await_room(self):
+        await_true(lambda: self.bobs_new_run() == 201, seconds=10)
+
+    def fill(self, replays):
+        """Returns Ann's runs, oldest first, once they've used up the memory."""
+        runs = [wide_run()]
+        for _ in range(replays):
+            runs.append("/runs/" + call("POST", runs[0] + "/replays", {})["run"]["id"])
+        await_true(lambda: has_stopped_playing() and self.bobs_new_run() == 507)
+        return runs
+
+
+def wide_run():
+    call("PUT", "/networks/wide", WIDE)
+    run = "/runs/" + call("POST", "/runs", {"network": "wide"})["run"]["id"]
+    call("POST", run + "/load", WIDE_LOAD)
+    return run
+
+
+def has_stopped_playing():
+    before = call("GET", "/runs")
+    time.sleep(0.5)
+    return call("GET", "/runs") == before
