@@ -1,4 +1,5 @@
-import server/scenarios { kill, start, stored_rows, wait }
+import runtime
+import server/scenarios { kill, set_disk_fault, start, stored_rows, wait }
 import ./scenes { arrival_of, new_run, north, planner, post_events, with_server }
 
 with scenarios
@@ -62,5 +63,34 @@ test "a deleted run's calls are swept away, even after a crash or once its plann
     start([])
     wait(1m)
     expect stored_rows("calls").size == 1 and stored_rows("discarded").is_empty()
+  })
+}
+
+// The library is stricter with a planner who has used 1,000 idempotency keys.
+test "with memory or the disk full, every deletion works, even with an idempotency key" {
+  set_time_limit(2m)
+  with_server(() => {
+    ann = planner("ann")
+    runs = [new_run(ann), new_run(ann), new_run(ann)]
+    for run in runs[1..] {
+      events = List.filled_by(60, hour => arrival_of("{hour}", "york", hour * 3_600_000))
+      expect post_events(ann, run, events).status() == 200
+    }
+
+    for i in 0..1_000 {
+      expect ann.with_header("idempotency-key", "{i}").put("/networks/north", north).status() == 204
+    }
+
+    is_memory = each(true, false)
+    if is_memory { runtime.simulate_memory_shortage(true) } else { set_disk_fault(:full) }
+    expect ann.post("/runs", `{"network":"north"}`).status() == 507
+    for path in [copy runs[0], copy runs[1], "/networks/north", "/me"] {
+      expect ann.with_header("idempotency-key", path).delete(path).status() == 204
+    }
+
+    wait(5s)
+    for table in ["networks", "runs", "routes", "calls", "discarded", "totals", "tallies"] {
+      expect stored_rows(table).is_empty()
+    }
   })
 }

@@ -34,7 +34,10 @@ def sign_in(path):
 
 
 def send(method, path, body=None, extra={}):
-    data = None if body is None else json.dumps(body).encode()
+    return send_bytes(method, path, None if body is None else json.dumps(body).encode(), extra)
+
+
+def send_bytes(method, path, data, extra={}):
     request = urllib.request.Request(os.environ["URL"] + path, data, headers | extra, method=method)
     return urllib.request.urlopen(request, timeout=120)
 

@@ -12,7 +12,7 @@ def name(kind, number, size=64):
     return f"{kind}{number}".ljust(size, "x")
 
 
-def define_network():
+def network():
     groups = [{"name": name("g", g), "circuits": CIRCUITS, "reserved": 5} for g in range(GROUPS)]
     destinations = [
         {
@@ -24,9 +24,12 @@ def define_network():
     ]
 
     # Most routes get the last resort as a 22nd group, and the rest already list it.
-    network = {"groups": groups, "destinations": destinations, "last_resort": name("g", 0)}
-    call("PUT", "/networks/largest", network)
-    assert call("GET", "/networks/largest") == network
+    return {"groups": groups, "destinations": destinations, "last_resort": name("g", 0)}
+
+
+def define_network():
+    call("PUT", "/networks/largest", network())
+    assert call("GET", "/networks/largest") == network()
 
 
 def new_run():

@@ -3,6 +3,7 @@ import os
 import shutil
 import time
 
+import largest
 from built_server import (
     await_true, call, headers, restart, session, sign_in, start, status_of
 )
@@ -49,6 +50,7 @@ class SmallServer:
         headers.pop("authorization", None)
         self.process = start()
         self.bob = session("/join", "bob")
+        self.fillers = [session("/join", f"filler {number}") for number in range(10)]
         sign_in("/join")
         call("PUT", "/networks/pair", PAIR, self.bob)
         return self
@@ -72,8 +74,21 @@ class SmallServer:
         runs = [wide_run()]
         for _ in range(replays):
             runs.append("/runs/" + call("POST", runs[0] + "/replays", {})["run"]["id"])
-        await_true(lambda: has_stopped_playing() and self.bobs_new_run() == 507)
+        await_true(has_stopped_playing)
+        self.use_up_the_rest()
         return runs
+
+    def use_up_the_rest(self):
+        """Has others define ever smaller networks, until Bob still gets 507 after a pause."""
+        network, count, refusals = largest.network(), 0, 0
+        while refusals < 3:
+            filler = self.fillers[count // 100]
+            if status_of("PUT", f"/networks/{count}", network, filler) == 204:
+                count += 1
+                continue
+            time.sleep(0.15)
+            refusals = refusals + 1 if self.bobs_new_run() == 507 else 0
+            del network["destinations"][(len(network["destinations"]) + 1) // 2:]
 
 
 def wide_run():
