@@ -130,40 +130,38 @@ pub State is saved_state.Stored {
   keeps_jobs = true
 
   fn rules(before: State, after: State, edit tx: Tx) {
-    // A new table won't compile until it's listed here.
-    State { networks, runs, routes, loads, calls, discarded, totals, tallies, sizings } = after
+    State { networks, runs, totals, tallies, sizings, .. } = after
     planner = copy tx.user_id
 
-    only_own_rows = networks.all_changes(before.networks, (key, _, _) => key.0 == planner)
-      and runs.all_changes(before.runs, (key, _, _) => key.0 == planner)
-      and routes.all_changes(before.routes, (key, _, _) => key.0 == planner)
-      and loads.all_changes(before.loads, (key, _, _) => key.0 == planner)
-      and calls.all_changes(before.calls, (key, _, _) => key.0 == planner)
-      and discarded.all_changes(before.discarded, (key, _, _) => key.0 == planner)
-      and totals.all_changes(before.totals, (key, _, _) => key.0 == planner)
-      and tallies.all_changes(before.tallies, (key, _, _) => key.0 == planner)
-      and sizings.all_changes(before.sizings, (key, _, _) => key.0 == planner)
-    kept_own_rows = tx.keeps_rule("a planner can change only their own rows", only_own_rows)
-    proved require kept_own_rows
+    // `all_changes` copies each row that it looks at, and a full server has no room for a copy of a
+    // large network, route list, load or sizing. So the rules that look at those don't run for a
+    // deletion, but they're still proved of it.
+    is_deletion = runs.count_under(planner) < before.runs.count_under(planner)
+      or networks.count_under(planner) < before.networks.count_under(planner)
+    if not is_deletion {
+      tx.guard_rule(
+        "a planner can change only their own rows",
+        after.is_own_change(before, planner),
+      )
+      tx.guard_rule("a run takes one load, before any events", after.loads_come_first(before))
+      tx.guard_rule("a run keeps its routes and its load", after.keeps_inputs(before))
+      tx.guard_rule("a sizing changes no run", after.sizings_leave_runs_alone(before))
+      tx.guard_rule(
+        "a run has at most 100 sizings",
+        sizings.all_changes(
+          before.sizings,
+          (key, _, _) => sizings.count_under((key.0, key.1)) <= 100,
+        ),
+        message: "This run already has 100 sizings. Size a replay of it.",
+      )
+    }
 
-    // Every posted batch saves an hour, so a run that has none has had no events.
-    load_comes_first = loads.all_changes(before.loads, (key, old_load, new_load) => {
-      new_load is none or (old_load is none and before.totals.count_under(key) == 0)
-    })
-
-    kept_one_load = tx.keeps_rule("a run takes one load, before any events", load_comes_first)
-    proved require kept_one_load
-
-    // A replay starts from its original's rows, however long ago that was played.
-    inputs_stay = routes.all_changes(before.routes, (key, old_routes, _) => {
-      old_routes is none or not runs.has(key)
-    })
-      and loads.all_changes(before.loads, (key, old_load, _) => {
-        old_load is none or not runs.has(key)
-      })
-
-    kept_inputs = tx.keeps_rule("a run keeps its routes and its load", inputs_stay)
-    proved require kept_inputs
+    if not tx.skips_proof {
+      proved require after.is_own_change(before, planner)
+      proved require after.loads_come_first(before)
+      proved require after.keeps_inputs(before)
+      proved require after.sizings_leave_runs_alone(before)
+    }
 
     viewer = access.writer_for(tx)
     groups_stay = runs.all_changes(before.runs, (_, old_run, new_run) => {
@@ -194,20 +192,6 @@ pub State is saved_state.Stored {
       and tallies.all_changes(before.tallies, (key, _, _) => after.tallies_add_up(viewer, key))
     tx.guard_rule("an hour's figures by destination add up to those by group", destinations_add_up)
 
-    saves_no_sizing = sizings.all_changes(before.sizings, (_, _, sizing) => sizing is none)
-    leaves_runs_alone = saves_no_sizing or after.has_same_runs(before)
-    left_runs_alone = tx.keeps_rule("a sizing changes no run", leaves_runs_alone)
-    proved require left_runs_alone
-
-    tx.guard_rule(
-      "a run has at most 100 sizings",
-      sizings.all_changes(
-        before.sizings,
-        (key, _, _) => sizings.count_under((key.0, key.1)) <= 100,
-      ),
-      message: "This run already has 100 sizings. Size a replay of it.",
-    )
-
     tx.guard_rule(
       "a planner has at most 100 networks",
       networks.count_under(planner) <= 100,
@@ -220,6 +204,44 @@ pub State is saved_state.Stored {
       message: "You already have 100 runs. Delete one first.",
     )
   }
+}
+
+fn State.is_own_change(self, before: State, planner: Str) -> Bool {
+  // A new table won't compile until it's listed here.
+  State { networks, runs, routes, loads, calls, discarded, totals, tallies, sizings } = self
+
+  networks.all_changes(before.networks, (key, _, _) => key.0 == planner)
+    and runs.all_changes(before.runs, (key, _, _) => key.0 == planner)
+    and routes.all_changes(before.routes, (key, _, _) => key.0 == planner)
+    and loads.all_changes(before.loads, (key, _, _) => key.0 == planner)
+    and calls.all_changes(before.calls, (key, _, _) => key.0 == planner)
+    and discarded.all_changes(before.discarded, (key, _, _) => key.0 == planner)
+    and totals.all_changes(before.totals, (key, _, _) => key.0 == planner)
+    and tallies.all_changes(before.tallies, (key, _, _) => key.0 == planner)
+    and sizings.all_changes(before.sizings, (key, _, _) => key.0 == planner)
+}
+
+// Every posted batch saves an hour, so a run that has none has had no events.
+fn State.loads_come_first(self, before: State) -> Bool {
+  @loads.all_changes(before.loads, (key, old_load, new_load) => {
+    new_load is none or (old_load is none and before.totals.count_under(key) == 0)
+  })
+}
+
+// A replay starts from its original's rows, however long ago that was played.
+fn State.keeps_inputs(self, before: State) -> Bool {
+  @routes.all_changes(
+    before.routes,
+    (key, old_routes, _) => old_routes is none or not @runs.has(key),
+  )
+    and @loads.all_changes(
+      before.loads,
+      (key, old_load, _) => old_load is none or not @runs.has(key),
+    )
+}
+
+fn State.sizings_leave_runs_alone(self, before: State) -> Bool {
+  @sizings.all_changes(before.sizings, (_, _, sizing) => sizing is none) or @has_same_runs(before)
 }
 
 // No finished hour is written, no stored hour is removed before its run is, and no hour is
