@@ -25,7 +25,7 @@ pub fn add_routes(edit router: http.Router<Text>) {
       state => state.discarded.times(it => it.next_sweep),
       (state, tx, key) => {
         tx.act_for(operator, key.0)
-        state.sweep_calls(key)
+        state.sweep(key)
       },
     )
   })

@@ -32,7 +32,7 @@ pub CallIndexes is store.Indexes<CallKey, Call> {
   fn add_keys(edit self, key: CallKey, call: Call) { @carrier.add((key.0, key.1, call.group)) }
 }
 
-// A deleted run that still has calls to remove.
+// A deleted run that still has calls or hours to remove.
 pub data Discarded { next_sweep: Moment }
 
 pub data DiscardedIndexes { next_sweep: store.Due }
@@ -78,7 +78,7 @@ pub fn State.save_run(edit self, viewer: Viewer, id: Str, run: Run, tallies: Lis
   }
 }
 
-// A run can have too many calls for one change, so they're left to `sweep_calls`.
+// A full server only has room for a small change, so a run's calls and hours are left to `sweep`.
 pub fn State.remove_run(edit self, key: RunKey, now: Moment) {
   // A new table has to be listed here.
   State {
@@ -96,20 +96,24 @@ pub fn State.remove_run(edit self, key: RunKey, now: Moment) {
   @runs.remove(key)
   @routes.remove(key)
   @loads.remove(key)
-  _ = @totals.remove_range(:under(key))
-  _ = @tallies.remove_range(:under(key))
   _ = @sizings.remove_range(:under(key))
-  if @calls.count_under(key) > 0 { @discarded.put(key, Discarded { next_sweep: now }) }
+  if not @is_swept(key) { @discarded.put(key, Discarded { next_sweep: now }) }
 }
 
-// Removes the next batch of a discarded run's calls.
-pub fn State.sweep_calls(edit self, key: RunKey) {
-  _ = @calls.remove_range(:under(key), limit: 1_000)
-  if @calls.count_under(key) == 0 {
+// Removes the next batch of a discarded run's calls and hours.
+pub fn State.sweep(edit self, key: RunKey) {
+  _ = @calls.remove_range(:under(key), limit: 200)
+  _ = @totals.remove_range(:under(key), limit: 25)
+  _ = @tallies.remove_range(:under(key), limit: 25)
+  if @is_swept(key) {
     @discarded.remove(key)
   } else {
     _ = @discarded.update(key, run => { run.next_sweep += 1ms })
   }
+}
+
+fn State.is_swept(self, key: RunKey) -> Bool {
+  @calls.count_under(key) == 0 and @totals.count_under(key) == 0
 }
 
 // Deletes some of a removed planner's rows, and returns whether there may be more. The library
@@ -326,7 +330,8 @@ fn State.calls_match_busy(self, viewer: Viewer, id: Str) -> Bool {
 
 fn State.hours_add_up(self, viewer: Viewer, id: Str) -> Bool {
   latest = @totals.all().under(viewer.key(id)).reversed().limit(1).to_list()
-  run = viewer.read(@runs.get(viewer.key(id))) else return latest.is_empty()
+  run = viewer.read(@runs.get(viewer.key(id)))
+    else return latest.is_empty() or @discarded.has(viewer.key(id))
   if latest is [((_, _, hour), totals)] {
     hour == run.hour() and viewer.read(totals) == run.switch.totals()
   } else {
@@ -337,8 +342,9 @@ fn State.hours_add_up(self, viewer: Viewer, id: Str) -> Bool {
 // A run has tallies for all of its stored hours, or for none.
 fn State.has_each_hours_tallies(self, viewer: Viewer, id: Str) -> Bool {
   key = viewer.key(id)
-  is_counted = viewer.read(@runs.get(key))?.counts_destinations == true
-  @tallies.count_under(key) == if is_counted { @totals.count_under(key) } else { 0 }
+  (tallied, stored) = (@tallies.count_under(key), @totals.count_under(key))
+  run = viewer.read(@runs.get(key)) else return tallied == 0 or tallied == stored
+  tallied == if run.counts_destinations { stored } else { 0 }
 }
 
 fn State.tallies_add_up(self, viewer: Viewer, key: HourKey) -> Bool {

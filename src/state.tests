@@ -245,6 +245,29 @@ test "a planner has at most 100 networks" {
   expect is_allowed("bo", state => for i in 0..100 { add_network(edit state, "bo", i) })
 }
 
+test "a deleted run's hours stay only while they're being swept, a batch at a time" {
+  var before = anns_state()
+  run: RunKey = ("ann", "run")
+  for hour in 1..60 {
+    save(edit before, "ann", "run", Run { ..run_with(1), clock_ms: hour * hour_ms })
+  }
+
+  expect broken_by(before, "ann", state => {
+    state.remove_run(run, Moment.epoch())
+    state.calls.remove(("ann", "run", "first"))
+    state.discarded.remove(run)
+  }) == "a run's hours add up to its totals"
+
+  before.remove_run(run, Moment.epoch())
+  for left in [35, 10, 0] {
+    expect broken_by(before, "ann", state => state.sweep(run)) is none
+    before.sweep(run)
+    expect before.totals.size() == left and before.tallies.size() == left
+  }
+
+  expect before.discarded.size() == 0
+}
+
 test "a removed planner's rows are deleted, and nobody else's are" {
   var state = State {}, tx = saved_state.fake_tx("ann", Moment.epoch())
   for planner in ["ann", "bo"] {
@@ -253,7 +276,7 @@ test "a removed planner's rows are deleted, and nobody else's are" {
   }
 
   while state.remove_planner(edit tx, "ann") {}
-  for key in state.discarded.all().keys() { state.sweep_calls(key) }
+  for key in state.discarded.all().keys() { state.sweep(key) }
   expect state.networks.all().keys() == [("bo", "0")]
   expect state.runs.all().keys() == [("bo", "a"), ("bo", "b")]
   expect state.routes.all().keys() == [("bo", "a"), ("bo", "b")]
