@@ -3,6 +3,7 @@ import server/account
 import server/http { Anyone, NoLimit, Request, Response, SignedIn }
 import server/members
 import server/verbs { Verbs }
+import ./deletion
 import ./state { database, State }
 
 pub fn add_routes(edit router: http.Router<Text>) {
@@ -36,5 +37,11 @@ fn log_out(caller: SignedIn<Text>, request: Request) -> Response {
 // Ten minutes after logging in, a member has to send their password to do this.
 fn leave(caller: SignedIn<Text>, request: Request) -> Response {
   password = account.password_if_sent(request)
-  members.delete_account(request, caller, password, database, password_grace: 600s)
+  deletion.retry_while_full(() => {
+    members.confirm_caller(request, caller, password, database, grace: 600s)
+  })
+
+  deletion.write(request, caller, (_, tx) => {
+    members.remove_account(edit tx, caller.id, members.as_self(), database)
+  })
 }

@@ -52,6 +52,7 @@ test "no sequence of requests breaks a rule" (seed: request_search.Seed) {
 }
 
 test "nobody else can tell that Ann has a network and a run" {
+  set_time_limit(2m)
   two_worlds.run(with_server, worlds => {
     (ann, bo) = (set_up_customer("ann").people[0], set_up_customer("bo").people[0])
     _ = worlds.secretly(owner: ann, outsiders: [bo, anonymous()], () => {

@@ -5,6 +5,7 @@ import server/http { Request, Response, SignedIn }
 import server/private_rows { Private }
 import server/verbs { Verbs }
 import ./access { Viewer }
+import ./deletion
 import ./network { Name, Network }
 import ./state { State, database }
 
@@ -46,10 +47,9 @@ pub fn named(state: State, viewer: Viewer, name: Str) -> Network {
 }
 
 fn delete(caller: SignedIn<Text>, request: Request, name: Name) -> Response {
-  database.write(request, caller, (state, tx) => {
+  deletion.write(request, caller, (state, tx) => {
     key = access.writer_for(tx).key(name)
     if not state.networks.has(key) { fail error.not_found() }
     state.networks.remove(key)
-    http.empty(204)
   })
 }

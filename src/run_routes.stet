@@ -6,6 +6,7 @@ import server/jobs
 import server/private_rows { Private }
 import server/verbs { Verbs }
 import ./access { Viewer, planner_or_board }
+import ./deletion
 import ./network { Name }
 import ./run { Run, RunView, Summary }
 import ./state { State, database }
@@ -25,6 +26,7 @@ pub fn add_routes(edit router: http.Router<Text>) {
       state => state.discarded.times(it => it.next_sweep),
       (state, tx, key) => {
         tx.act_for(operator, key.0)
+        tx.allow_when_full()
         state.sweep(key)
       },
     )
@@ -85,10 +87,9 @@ pub fn view_of(state: State, viewer: Viewer, id: Str) -> RunView {
 }
 
 fn delete(caller: SignedIn<Text>, request: Request, id: Str) -> Response {
-  database.write(request, caller, (state, tx) => {
+  deletion.write(request, caller, (state, tx) => {
     key = access.writer_for(tx).key(id)
     if not state.runs.has(key) { fail error.not_found() }
     state.remove_run(key, tx.now)
-    http.empty(204)
   })
 }

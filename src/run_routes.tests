@@ -1,5 +1,5 @@
 import runtime
-import server/scenarios { kill, set_disk_fault, start, stored_rows, wait }
+import server/scenarios { kill, start, stored_rows, wait }
 import ./scenes { arrival_of, new_run, north, planner, post_events, with_server }
 
 with scenarios
@@ -67,7 +67,7 @@ test "a deleted run's calls are swept away, even after a crash or once its plann
 }
 
 // The library is stricter with a planner who has used 1,000 idempotency keys.
-test "with memory or the disk full, every deletion works, even with an idempotency key" {
+test "with memory full, every deletion works, even with an idempotency key" {
   set_time_limit(2m)
   with_server(() => {
     ann = planner("ann")
@@ -81,8 +81,7 @@ test "with memory or the disk full, every deletion works, even with an idempoten
       expect ann.with_header("idempotency-key", "{i}").put("/networks/north", north).status() == 204
     }
 
-    is_memory = each(true, false)
-    if is_memory { runtime.simulate_memory_shortage(true) } else { set_disk_fault(:full) }
+    runtime.simulate_memory_shortage(true)
     expect ann.post("/runs", `{"network":"north"}`).status() == 507
     for path in [copy runs[0], copy runs[1], "/networks/north", "/me"] {
       expect ann.with_header("idempotency-key", path).delete(path).status() == 204

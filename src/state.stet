@@ -119,6 +119,7 @@ fn State.is_swept(self, key: RunKey) -> Bool {
 // Deletes some of a removed planner's rows, and returns whether there may be more. The library
 // calls it as that planner.
 pub fn State.remove_planner(edit self, edit tx: Tx, _planner: Str) -> Bool {
+  tx.allow_when_full()
   if @runs.all().under(tx.user_id).limit(1).keys() is [key] {
     @remove_run(key, tx.now)
     return true
