@@ -44,10 +44,11 @@ Playbacks is jobs.Queue {
 }
 
 // One planner's loads leave room for others'. The largest load needs a small part of these times.
+// A load that doesn't fit in memory is tried again after each wait, so those stay short.
 const job_options = jobs.Options {
   max_concurrent: 4,
   max_concurrent_per_owner: 2,
-  waits: [1s, 10s, 1m],
+  waits: [1s, 10s],
   give_up: :not_ever,
   try_timeout: 30m,
   limits: tasks.Limits { cpu: :total(10m) },

@@ -48,7 +48,7 @@ Trials is jobs.Queue {
 const job_options = jobs.Options {
   max_concurrent: 3,
   max_concurrent_per_owner: 2,
-  waits: [1s, 10s, 1m],
+  waits: [1s, 10s],
   give_up: :not_ever,
   try_timeout: 30m,
   limits: tasks.Limits { cpu: :total(10m) },

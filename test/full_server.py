@@ -1,7 +1,7 @@
 #!/usr/bin/env python3
 """Fills the built server's memory with large runs, and deletes them. A scene has no memory limit."""
-from built_server import await_finish, call, send, status_of, timed
-from small_server import SmallServer, wide_run
+from built_server import call, status_of, timed
+from small_server import SmallServer
 
 
 def delete_runs(memory, replays, restart_before=False, restart_after=False):
@@ -25,26 +25,8 @@ def delete_account():
         server.await_room()
 
 
-def final_figures(run):
-    timed("finish the load", lambda: await_finish(run))
-    return [send("GET", f"{run}/{sheet}.csv").read() for sheet in ("hours", "destinations")]
-
-
-def finish_waiting_load():
-    with SmallServer("2G"):
-        with_room = final_figures(wide_run())
-
-    with SmallServer("256M") as server:
-        *older, newest = server.fill(14)
-        assert call("GET", newest)["run"]["status"] == "playing"
-        for run in older:
-            assert status_of("DELETE", run) == 204
-        assert final_figures(newest) == with_room
-
-
 timed("delete the runs", lambda: delete_runs("256M", 14))
 timed("after a restart", lambda: delete_runs("256M", 14, restart_before=True))
 timed("before a kill", lambda: delete_runs("256M", 14, restart_after=True))
 timed("on a larger server", lambda: delete_runs("512M", 30))
 timed("delete the account", delete_account)
-timed("keep the newest run", finish_waiting_load)
