@@ -189,3 +189,25 @@ test "a board's key and its feed end with the account, even if the name is taken
     for path in ["/runs", new_anns_run, "/networks"] { expect board.get(path).status() == 401 }
   })
 }
+
+// ## Fields that aren't understood
+
+test "a mistyped field is refused, and makes no key" {
+  with_server(() => {
+    ann = planner("ann")
+    _ = new_generator(ann)
+    before = ann.get("/keys").body
+    for (extra, field) in [
+      (`"purpose":"board"`, "purpose"),
+      (`"For":"board"`, "For"),
+      (`"for":"board","expires_at":"2028-01-01T00:00:00Z"`, "expires_at"),
+    ] {
+      refused = ann.post("/keys", `{"label":"lab","password":"ann password",` + extra + "}")
+      expect refused.status() == 400 and refused.text_at("field") == field
+    }
+
+    refused = ann.post("/keys", "label=lab&password=ann+password&purpose=board", :form)
+    expect refused.status() == 400 and refused.text_at("field") == "purpose"
+    expect ann.get("/keys").body == before
+  })
+}
