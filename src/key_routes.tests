@@ -1,3 +1,5 @@
+import multipart
+import url
 import server/scenarios { Reply, TestClient, kill, start, wait }
 import ./scenes {
   arrival_of, new_board, new_generator, new_run, north, planner, post_events, rush_hour,
@@ -209,5 +211,43 @@ test "a mistyped field is refused, and makes no key" {
     refused = ann.post("/keys", "label=lab&password=ann+password&purpose=board", :form)
     expect refused.status() == 400 and refused.text_at("field") == "purpose"
     expect ann.get("/keys").body == before
+  })
+}
+
+type OtherName = Text where 1 <= it.size <= 20 and not it is "for" | "label" | "password"
+type Sending = as_json | as_form | as_multipart | in_query
+
+// Asks for a key with a good password, and these other fields.
+fn ask_for_key(ann: TestClient, fields: [(Text, Text)], sending: Sending) -> Reply {
+  all = fields + [("password", "ann password")]
+  params = all.map(((name, value)) => url.Param { name, value })
+  match sending {
+    :as_json => ann.post("/keys", json.encode(Map.of_pairs(all)))
+    :as_form => ann.post("/keys", url.build_query(params), :form)
+    :as_multipart => {
+      form = multipart.encode(all.map(((name, value)) => multipart.Part.field(name, value)))
+      ann.with_header("content-type", form.content_type).call_with_bytes("POST", "/keys", form.body)
+    }
+    :in_query =>
+      ann.post("/keys?{url.build_query(params[..1])}", url.build_query(params[1..]), :form)
+  }
+}
+
+test "a key is made only if every field was understood, however it's sent" (
+  name: OtherName,
+  sending: Sending,
+) {
+  with_server(() => {
+    ann = planner("ann")
+    refused = ask_for_key(ann, [(name, "board"), ("label", "lab")], sending)
+    expect refused.status() == 400 and refused.text_at("field") == name
+    expect ann.get("/keys").int_at("keys.size") == 0
+
+    made = ask_for_key(ann, [("for", "board"), ("label", "lab")], sending)
+    if sending is :in_query {
+      expect made.status() == 400 and made.text_at("field") == "for"
+    } else {
+      expect made.status() == 201 and made.text_at("for") == "board"
+    }
   })
 }
