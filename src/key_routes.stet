@@ -3,8 +3,11 @@
 //
 // A generator's is a member's key, and a board's is a key of the team whose id is the planner's. So
 // the library tells them apart, and refuses each on any route that doesn't list its kind.
+import error
 import format
 import json { Json }
+import multipart
+import url
 import server/account
 import server/api_keys
 import server/http { Request, Response, SignedIn }
@@ -31,7 +34,9 @@ fn view_of(key: api_keys.Key, purpose: Purpose) -> KeyView {
 
 // This needs the password, so that a stolen session can't make a key that outlasts it.
 fn create(caller: SignedIn<Text>, request: Request, body: http.Body) -> Response {
-  (password, label) = (account.password_if_sent(request), account.text_in(request, "label"))
+  password = account.password_if_sent(request)  // This refuses a body that can't be read.
+  check_fields(request, body)
+  label = account.text_in(request, "label")
   purpose = purpose_in(request, body) else fail invalid("for", "must be generator or board")
   rights: api_keys.Rights = match purpose {
     :generator => :member
@@ -49,6 +54,31 @@ fn create(caller: SignedIn<Text>, request: Request, body: http.Body) -> Response
     (_, _, key) => { http.json_of(201, view_of(key, purpose)) },
   )
 }
+
+// Fails with a 400 that names any field which would be passed over, since a mistyped `for` would
+// give a board a key that writes. Nothing is read from the query.
+fn check_fields(request: Request, body: http.Body) {
+  query = request.target().cut('?').1 else ""
+  unknown = names_in_form(query)
+    + names_in_body(request, body).filter(name => not name is "label" | "password" | "for")
+  if unknown.first() is some(name) {
+    fail error.with_field(error.bad_request("isn't a known field", code: "unknown_name"), name)
+  }
+}
+
+// As in server/account, a JSON object is read as one whatever its content type.
+fn names_in_body(request: Request, body: http.Body) -> List<Text> {
+  {
+    sent = json.parse(body.bytes)
+    sent.root().entries().map(member => copy member.name)
+  } catch _ {
+    content_type = request.header("content-type") else ""
+    if not multipart.is_form(content_type) { return names_in_form(body.bytes.utf8_lossy()) }
+    multipart.read_fields(content_type, body.bytes).map(((name, _)) => copy name)
+  }
+}
+
+fn names_in_form(form: Str) -> List<Text> { url.parse_query(form).map(param => copy param.name) }
 
 // The body may be JSON or a form. Returns none if its `for` is anything but a Purpose.
 fn purpose_in(request: Request, body: http.Body) -> Purpose? {
