@@ -144,3 +144,23 @@ pub fn played_town(client: TestClient) -> Text {
   await_finish(client, run)
   run
 }
+
+// More direct circuits can send the tandem's calls at other times, so Leeds may lose more.
+const pair: Str = `{"groups":[`
+  + `{"name":"direct","circuits":26,"reserved":0},`
+  + `{"name":"tandem","circuits":30,"reserved":3}],"destinations":[`
+  + `{"name":"york","first_choice":"direct","alternates":["tandem"]},`
+  + `{"name":"leeds","first_choice":"tandem"}]}`
+
+// Defines "pair", and returns the path of a run on it that has played an hour from this seed.
+pub fn played_pair(client: TestClient, seed: Int) -> Text {
+  expect client.put("/networks/pair", pair).status() == 204
+  run = new_run(client, "pair")
+  load = "\{\"seed\":{seed},"
+    + `"warm_up_hours":1,"demands":[`
+    + `{"destination":"york","calls_per_hour":[400],"mean_hold_seconds":180},`
+    + `{"destination":"leeds","calls_per_hour":[450],"mean_hold_seconds":180}]}`
+  expect client.post("{run}/load", load).status() == 202
+  await_finish(client, run)
+  run
+}

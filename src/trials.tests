@@ -1,7 +1,7 @@
 import server/scenarios { TestClient, kill, set_disk_fault, start, stored_rows, wait }
 import ./scenes {
-  await_finish, await_sizings, destinations_of, hours_of, new_run, planner, played_town, town,
-  town_load, with_server,
+  await_finish, await_sizings, calls_to, destinations_of, hours_of, new_run, planner, played_pair,
+  played_town, town, town_load, with_server,
 }
 
 with scenarios
@@ -102,6 +102,28 @@ test "the largest size is what the other groups leave of the 100,000 circuits" {
       ask(ann, run, "tandem", `"target":0.01,` + leeds_and_york)
       expect answers(ann, run) == [answer]
     }
+  })
+}
+
+test "a run that meets the target isn't unreachable, though the largest size misses it" {
+  with_server(() => {
+    ann = planner("ann")
+    run = played_pair(ann, 143)
+    expect calls_to(ann, run, "york", [0]) == (367, 0)
+      and calls_to(ann, run, "leeds", [0]) == (458, 8)
+    for target in ["0.02", "0.03", "0.01"] { ask(ann, run, "direct", `"target":` + target) }
+    expect answers(ann, run)
+      == ["found 22: leeds 458 8", "found 21: leeds 458 13", "unreachable null: leeds 458 10"]
+  })
+}
+
+test "a run that meets the target isn't told to add circuits" {
+  with_server(() => {
+    ann = planner("ann")
+    run = played_pair(ann, 124)
+    ask(ann, run, "direct", `"target":0.02`)
+    ask(ann, run, "tandem", `"target":0.01`)
+    expect answers(ann, run) == ["found 26: leeds 472 9", "found 32: york 381 3"]
   })
 }
 
