@@ -60,8 +60,15 @@ pub fn Search.next(self) -> Step {
   if lowest == met.circuits { :found(met) } else { :try_size((lowest + met.circuits) / 2) }
 }
 
-pub fn Search.record(edit self, trial: Trial) {
+// `run_size` is the group's size in the run that's being sized.
+pub fn Search.record(edit self, trial: Trial, run_size: Circuits) {
   require @next() == :try_size(trial.circuits)
+  require @smallest <= run_size <= @largest
+
+  // The harm to avoid: asking for more circuits, or giving up, when the run's own would do.
+  claim if @ends_above(run_size) {
+    (trial.circuits == run_size and not trial.meets_target) or @missed?.circuits == run_size
+  }
 
   // It only knows what its trials have shown.
   claim @smallest == old @smallest and @largest == old @largest
@@ -75,6 +82,14 @@ pub fn Search.record(edit self, trial: Trial) {
 }
 
 // ## The terms of the claims
+
+spec fn Search.ends_above(self, size: Int) -> Bool {
+  match @next() {
+    :try_size(_) => false
+    :found(trial) => trial.circuits > size
+    :unreachable(_) => true
+  }
+}
 
 spec fn Search.sizes_in_doubt(self) -> Int {
   met = @met else return @largest + 1 - @smallest

@@ -63,8 +63,12 @@ pub fn save(edit state: State, edit tx: Tx, run: Str, id: Str, sizing: Sizing) {
 
 fn record(edit state: State, edit tx: Tx, job: NextTrial, trial: Trial) {
   // Its run may have been deleted since the trial ended.
-  var sizing = access.writer_for(tx).read(state.sizings.get(job.key())) else return
-  sizing.search.record(trial)
+  viewer = access.writer_for(tx)
+  var sizing = viewer.read(state.sizings.get(job.key())) else return
+  groups = viewer.open(state.runs.get(viewer.key(job.run))).switch.groups()
+  sized = groups.first_where(group => group.name == sizing.question.group)
+    else panic("a run keeps its groups")
+  sizing.search.record(trial, sized.circuits)
   save(edit state, edit tx, job.run, job.sizing, sizing)
 }
 
