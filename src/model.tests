@@ -372,7 +372,8 @@ test "a sizing agrees with the model" (
     group = network.groups[Int(ask.group)]
     largest = 100_000 - network.groups.filter(it => it != group).sum(it => Int(it.circuits))
     at_largest = ask.judged_at(largest, network, load)
-    if not ask.is_met_by(at_largest) {
+    run_meets_it = ask.is_met_by(ask.judged_at(group.circuits, network, load))
+    if not run_meets_it and not ask.is_met_by(at_largest) {
       expect listed.text_at("sizings.0.status") == "unreachable"
       expect listed.json_at("sizings.0.circuits") == "null"
       expect listed.json_at("sizings.0.worst") == worst_as_json(at_largest)
@@ -381,6 +382,7 @@ test "a sizing agrees with the model" (
 
     found = listed.int_at("sizings.0.circuits")
     expect listed.text_at("sizings.0.status") == "found" and group.reserved <= found <= largest
+    expect found <= group.circuits or not run_meets_it
     at_found = ask.judged_at(found, network, load)
     expect ask.is_met_by(at_found) and listed.json_at("sizings.0.worst") == worst_as_json(at_found)
     expect found == group.reserved or not ask.is_met_by(ask.judged_at(found - 1, network, load))

@@ -1,6 +1,7 @@
 // The search for a group's size. It tries the largest, and then halves the gap between a size that
 // misses the target and one that meets it. That ends on two neighbors even where blocking doesn't
-// always fall as circuits are added.
+// always fall as circuits are added. If it would end above the size that the run has, it tries that
+// size too, and if that meets the target, it halves the sizes below it instead.
 //
 // The same question has to get the same answer, so don't change which sizes are tried.
 import server/store
@@ -15,6 +16,9 @@ pub type Search {
   pub readonly largest: Circuits,
   pub readonly missed: Trial? = none,  // the latest trial of each kind
   pub readonly met: Trial? = none,
+
+  // The run's own size, while that's the next to try.
+  pub readonly second_chance: Circuits? = none,
 }
   claim @smallest <= @largest
   claim if @met is some(met) { met.meets_target and @smallest <= met.circuits <= @largest }
@@ -26,6 +30,11 @@ pub type Search {
         missed.circuits == @largest
       }
   }
+  claim if @second_chance is some(size) {
+    @missed is some(missed)
+      and @smallest <= size < missed.circuits
+      and if @met is some(met) { met.circuits == missed.circuits + 1 }
+  }
 
 pub Search is store.Row
 
@@ -34,7 +43,7 @@ pub type Step = try_size(Circuits) | found(Trial) | unreachable(Trial)
 pub fn Search.new(smallest: Circuits, largest: Circuits) -> Search {
   require smallest <= largest
   claim result.smallest == smallest and result.largest == largest
-  claim result.missed is none and result.met is none
+  claim result.missed is none and result.met is none and result.second_chance is none
 
   Search { smallest, largest }
 }
@@ -54,6 +63,8 @@ pub fn Search.next(self) -> Step {
       trial == @missed and trial.circuits == @largest and not trial.meets_target
   }
 
+  if @second_chance is some(size) { return :try_size(size) }
+
   met = @met
     else return if @missed is some(largest) { :unreachable(largest) } else { :try_size(@largest) }
   lowest = if @missed is some(missed) { missed.circuits + 1 } else { Int(@smallest) }
@@ -64,6 +75,7 @@ pub fn Search.next(self) -> Step {
 pub fn Search.record(edit self, trial: Trial, run_size: Circuits) {
   require @next() == :try_size(trial.circuits)
   require @smallest <= run_size <= @largest
+  require (@second_chance else run_size) == run_size
 
   // The harm to avoid: asking for more circuits, or giving up, when the run's own would do.
   claim if @ends_above(run_size) {
@@ -73,12 +85,37 @@ pub fn Search.record(edit self, trial: Trial, run_size: Circuits) {
   // It only knows what its trials have shown.
   claim @smallest == old @smallest and @largest == old @largest
   claim @met == if trial.meets_target { some(trial) } else { old @met }
-  claim @missed == if trial.meets_target { old @missed } else { some(trial) }
+  claim @missed
+    == if old @second_chance is none {
+      if trial.meets_target { old @missed } else { some(trial) }
+    } else {
+      if trial.meets_target { none } else { old @missed }
+    }
 
-  // Each trial after the first settles at least half of the sizes that were in doubt, so it ends.
-  claim if old @met is not none { 2 * @sizes_in_doubt() <= (old self).sizes_in_doubt() }
+  // Each trial after the first settles at least half of the sizes that were in doubt, apart from
+  // the second chance. That ends the search or leaves it below the run's size, where it gets no
+  // other.
+  claim if old @met is not none and old @second_chance is none {
+    2 * @sizes_in_doubt() <= (old self).sizes_in_doubt()
+  }
+
+  claim if old @second_chance is not none and not trial.meets_target { @next() is not :try_size(_) }
+  claim if @met is some(met) and met.circuits <= run_size { @second_chance is none }
+
+  if @second_chance is not none {
+    @second_chance = none
+    if trial.meets_target {
+      @missed = none
+      @met = trial
+    }
+
+    return
+  }
 
   if trial.meets_target { @met = trial } else { @missed = trial }
+  if @next() is not :try_size(_) and @missed is some(missed) and missed.circuits > run_size {
+    @second_chance = run_size
+  }
 }
 
 // ## The terms of the claims

@@ -50,7 +50,21 @@ test "a search ends just above a miss, however unevenly sizes meet the target" (
   }
 }
 
-test "the widest search takes at most 18 trials" (needed: Circuits) {
-  (end, trials) = searched(0, 100_000, 100_000, size => size >= needed)
-  expect end is :found(trial) and trial.circuits == needed and trials <= 18
+test "the widest search takes at most 18 trials, and one more if the run's size is too small" (
+  needed: Circuits,
+  run_size: Circuits,
+) {
+  (end, trials) = searched(0, run_size, 100_000, size => size >= needed)
+  expect end is :found(trial) and trial.circuits == needed
+  expect trials <= if needed <= run_size { 18 } else { 19 }
+}
+
+test "a search that starts again from the run's size takes at most 36 trials" (
+  needed: Circuits,
+  run_size: Circuits,
+  needed_again: Circuits,
+) {
+  (_, trials) =
+    searched(0, run_size, 100_000, size => needed <= size <= run_size or size >= needed_again)
+  expect trials <= 36
 }

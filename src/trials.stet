@@ -62,6 +62,14 @@ pub fn save(edit state: State, edit tx: Tx, run: Str, id: Str, sizing: Sizing) {
 }
 
 fn record(edit state: State, edit tx: Tx, job: NextTrial, trial: Trial) {
+  // The search is told the size that the group has in this run.
+  claim before Search.record(_, _, run_size) {
+    access.writer_for(old tx).read((old state).runs.row((old tx.user_id, job.run))) is some(run)
+      and access.writer_for(old tx).read((old state).sizings.row(job.key())) is some(sizing)
+      and run.switch.groups().first_where(it => it.name == sizing.question.group)?.circuits
+        == run_size
+  }
+
   // Its run may have been deleted since the trial ended.
   viewer = access.writer_for(tx)
   var sizing = viewer.read(state.sizings.get(job.key())) else return
