@@ -13,6 +13,7 @@ import server/saved_state
 import ./access
 import ./accounts
 import ./board
+import ./errors
 import ./events
 import ./figures
 import ./key_routes
@@ -74,7 +75,7 @@ pub fn main() {
         port,
         http_config,
         sign_in,
-        http.coded_errors,
+        errors.respond,
         add_routes,
         store: database.upkeep(),
       )
