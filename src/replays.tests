@@ -1,6 +1,7 @@
 import server/scenarios { TestClient }
 import ./scenes {
-  await_finish, calls_to, hours_of, new_run, planner, played_town, replayed, rush_hour, with_server,
+  await_finish, calls_to, hours_of, new_run, planner, played_pair, played_town, replayed, rush_hour,
+  with_server,
 }
 
 with scenarios
@@ -100,5 +101,24 @@ test "a replay's circuits and reservations are applied together, within a networ
     ] {
       expect ann.post("{run}/replays", changes).status() == 201
     }
+  })
+}
+
+test "too many circuits are named ahead of a bad reservation" {
+  with_server(() => {
+    ann = planner("ann")
+    run = played_pair(ann, 143)
+    for (changes, field) in [
+      (`{"circuits":{"tandem":200000},"reserved":{"tandem":150000}}`, "circuits"),
+      (`{"circuits":{"tandem":200000},"reserved":{"tandem":-1}}`, "circuits"),
+      (`{"reserved":{"tandem":31}}`, "reserved"),
+      (`{"reserved":{"tandem":150000}}`, "reserved.tandem"),
+      (`{"reserved":{"tandem":-1}}`, "reserved.tandem"),
+    ] {
+      refused = ann.post("{run}/replays", changes)
+      expect refused.status() == 400 and refused.text_at("field") == field
+    }
+
+    expect ann.get("/runs").int_at("runs.size") == 1
   })
 }
