@@ -122,3 +122,32 @@ test "too many circuits are named ahead of a bad reservation" {
     expect ann.get("/runs").int_at("runs.size") == 1
   })
 }
+
+test "bad circuits are always named first, and a bad reservation only if they're good" {
+  set_time_limit(2m)
+  with_server(() => {
+    ann = planner("ann")
+    run = played_town(ann)
+    numbers = [Int.min_value(), -1, 0, 20, 21, 99_980, 99_981, 100_000, 100_001, Int.max_value()]
+    (resized, reserving) = (each("tandem", "ring"), each("tandem", "direct", "ring"))
+    for circuits in numbers {
+      for reserved in numbers {
+        changes = json
+          .object()
+          .object("reserved", json.object().put(reserving, reserved))
+          .object("circuits", json.object().put(resized, circuits))
+        reply = ann.post("{run}/replays", changes.finish())
+
+        // The direct group has 20 circuits, and the tandem has 3 reserved.
+        (room, tandem_reserves) = if reserving == "tandem" { (circuits, reserved) } else { (20, 3) }
+        if resized == "ring" or not 0 <= circuits <= 99_980 {
+          expect reply.status() == 400 and reply.text_at("field") == "circuits"
+        } else if reserving == "ring" or not 0 <= reserved <= room or tandem_reserves > circuits {
+          expect reply.status() == 400 and reply.text_at("field").starts_with("reserved")
+        } else {
+          expect reply.status() == 201
+        }
+      }
+    }
+  })
+}
