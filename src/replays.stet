@@ -14,8 +14,9 @@ import ./switch { Switch }
 
 pub fn add_routes(edit router: http.Router<Text>) { router.write("POST /runs/:id/replays", replay) }
 
-// Both are by group name. The limit on `circuits` is on their total, so `applied_to` tests it.
-pub data Changes is Json { circuits: Map<Text, Int> = Map(), reserved: Map<Text, Circuits> = Map() }
+// Both are by group name. `applied_to` tests their ranges, so that bad circuits are always named
+// first.
+pub data Changes is Json { circuits: Map<Text, Int> = Map(), reserved: Map<Text, Int> = Map() }
 
 fn replay(caller: SignedIn<Text>, request: Request, id: Str, changes: Changes) -> Response {
   database.write(request, caller, (state, tx) => {
@@ -75,13 +76,19 @@ pub fn Changes.applied_to(self, groups: [Group]) -> List<Group> {
   claim if succeeds { result.sum(group => Int(group.circuits)) <= 100_000 }
 
   check_names("circuits", @circuits.keys(), groups)
-  check_names("reserved", @reserved.keys(), groups)
   sizes = groups.map(group => {
     Circuits.of(@circuits.get(group.name) else group.circuits) else fail bad_circuits()
   })
 
   if sizes.sum(size => Int(size)) > max_circuits { fail bad_circuits() }
 
+  for name, reserved in @reserved {
+    if Circuits.of(reserved) is none {
+      fail invalid("reserved.{name}", "must be 0 to {max_circuits}")
+    }
+  }
+
+  check_names("reserved", @reserved.keys(), groups)
   var changed = List<Group>()
   for i, group in groups {
     reserved = @reserved.get(group.name) else group.reserved
