@@ -102,6 +102,8 @@ pub fn State.remove_run(edit self, key: RunKey, now: Moment) {
 
 // Removes the next batch of a discarded run's calls and hours.
 pub fn State.sweep(edit self, key: RunKey) {
+  if @runs.has(key) { panic("a run's id isn't used again") }
+
   _ = @calls.remove_range(:under(key), limit: 200)
   _ = @totals.remove_range(:under(key), limit: 25)
   _ = @tallies.remove_range(:under(key), limit: 25)
@@ -135,37 +137,28 @@ pub State is saved_state.Stored {
   keeps_jobs = true
 
   fn rules(before: State, after: State, edit tx: Tx) {
-    State { networks, runs, totals, tallies, sizings, .. } = after
+    // A new table won't compile until it's listed here.
+    State { networks, runs, routes: _, loads: _, calls, discarded, totals, tallies, sizings: _ } =
+      after
     planner = copy tx.user_id
 
+    only_own_rows = runs.all_changes(before.runs, (key, _, _) => key.0 == planner)
+      and calls.all_changes(before.calls, (key, _, _) => key.0 == planner)
+      and discarded.all_changes(before.discarded, (key, _, _) => key.0 == planner)
+      and totals.all_changes(before.totals, (key, _, _) => key.0 == planner)
+      and tallies.all_changes(before.tallies, (key, _, _) => key.0 == planner)
+    kept_own_rows = tx.keeps_rule("a planner can change only their own rows", only_own_rows)
+    proved require kept_own_rows
+
     // `all_changes` copies each row that it looks at, and a full server has no room for a copy of a
-    // large network, route list, load or sizing. So the rules that look at those don't run for a
-    // deletion, but they're still proved of it.
+    // large one. So the rules about those are proved of every change, but don't run for a deletion.
     is_deletion = runs.count_under(planner) < before.runs.count_under(planner)
       or networks.count_under(planner) < before.networks.count_under(planner)
-    if not is_deletion {
-      tx.guard_rule(
-        "a planner can change only their own rows",
-        after.is_own_change(before, planner),
-      )
-      tx.guard_rule("a run takes one load, before any events", after.loads_come_first(before))
-      tx.guard_rule("a run keeps its routes and its load", after.keeps_inputs(before))
-      tx.guard_rule("a sizing changes no run", after.sizings_leave_runs_alone(before))
-      tx.guard_rule(
-        "a run has at most 100 sizings",
-        sizings.all_changes(
-          before.sizings,
-          (key, _, _) => sizings.count_under((key.0, key.1)) <= 100,
-        ),
-        message: "This run already has 100 sizings. Size a replay of it.",
-      )
-    }
-
+    if not is_deletion { after.guard_large_rows(before, edit tx) }
     if not tx.skips_proof {
-      proved require after.is_own_change(before, planner)
-      proved require after.loads_come_first(before)
-      proved require after.keeps_inputs(before)
-      proved require after.sizings_leave_runs_alone(before)
+      proved require after.spares_others_large_rows(before, planner)
+      proved require after.keeps_routes_and_loads(before)
+      proved require after.sizings_change_no_run(before)
     }
 
     viewer = access.writer_for(tx)
@@ -211,42 +204,44 @@ pub State is saved_state.Stored {
   }
 }
 
-fn State.is_own_change(self, before: State, planner: Str) -> Bool {
-  // A new table won't compile until it's listed here.
-  State { networks, runs, routes, loads, calls, discarded, totals, tallies, sizings } = self
+// The rules about networks, routes, loads and sizings, whose rows can take megabytes.
+fn State.guard_large_rows(self, before: State, edit tx: Tx) {
+  planner = copy tx.user_id
+  only_own_rows = @networks.all_changes(before.networks, (key, _, _) => key.0 == planner)
+    and @routes.all_changes(before.routes, (key, _, _) => key.0 == planner)
+    and @loads.all_changes(before.loads, (key, _, _) => key.0 == planner)
+    and @sizings.all_changes(before.sizings, (key, _, _) => key.0 == planner)
+  tx.guard_rule("a planner can change only their own rows", only_own_rows)
 
-  networks.all_changes(before.networks, (key, _, _) => key.0 == planner)
-    and runs.all_changes(before.runs, (key, _, _) => key.0 == planner)
-    and routes.all_changes(before.routes, (key, _, _) => key.0 == planner)
-    and loads.all_changes(before.loads, (key, _, _) => key.0 == planner)
-    and calls.all_changes(before.calls, (key, _, _) => key.0 == planner)
-    and discarded.all_changes(before.discarded, (key, _, _) => key.0 == planner)
-    and totals.all_changes(before.totals, (key, _, _) => key.0 == planner)
-    and tallies.all_changes(before.tallies, (key, _, _) => key.0 == planner)
-    and sizings.all_changes(before.sizings, (key, _, _) => key.0 == planner)
-}
-
-// Every posted batch saves an hour, so a run that has none has had no events.
-fn State.loads_come_first(self, before: State) -> Bool {
-  @loads.all_changes(before.loads, (key, old_load, new_load) => {
+  // Every posted batch saves an hour, so a run that has none has had no events.
+  load_comes_first = @loads.all_changes(before.loads, (key, old_load, new_load) => {
     new_load is none or (old_load is none and before.totals.count_under(key) == 0)
   })
-}
 
-// A replay starts from its original's rows, however long ago that was played.
-fn State.keeps_inputs(self, before: State) -> Bool {
-  @routes.all_changes(
-    before.routes,
-    (key, old_routes, _) => old_routes is none or not @runs.has(key),
-  )
+  tx.guard_rule("a run takes one load, before any events", load_comes_first)
+
+  // A replay starts from its original's rows, however long ago that was played.
+  inputs_stay = @routes.all_changes(before.routes, (key, old_routes, _) => {
+    old_routes is none or not @runs.has(key)
+  })
     and @loads.all_changes(
       before.loads,
       (key, old_load, _) => old_load is none or not @runs.has(key),
     )
-}
 
-fn State.sizings_leave_runs_alone(self, before: State) -> Bool {
-  @sizings.all_changes(before.sizings, (_, _, sizing) => sizing is none) or @has_same_runs(before)
+  tx.guard_rule("a run keeps its routes and its load", inputs_stay)
+
+  saves_no_sizing = @sizings.all_changes(before.sizings, (_, _, sizing) => sizing is none)
+  tx.guard_rule("a sizing changes no run", saves_no_sizing or @has_same_runs(before))
+
+  tx.guard_rule(
+    "a run has at most 100 sizings",
+    @sizings.all_changes(
+      before.sizings,
+      (key, _, _) => @sizings.count_under((key.0, key.1)) <= 100,
+    ),
+    message: "This run already has 100 sizings. Size a replay of it.",
+  )
 }
 
 // No finished hour is written, no stored hour is removed before its run is, and no hour is
@@ -351,4 +346,44 @@ fn State.has_each_hours_tallies(self, viewer: Viewer, id: Str) -> Bool {
 fn State.tallies_add_up(self, viewer: Viewer, key: HourKey) -> Bool {
   tallies = viewer.read(@tallies.get(key)) else return true
   viewer.read(@totals.get(key)) is some(totals) and tally.add_up(tallies, totals)
+}
+
+// ## The terms of the claims
+
+spec fn State.spares_others_large_rows(self, before: State, planner: Str) -> Bool {
+  every key: RunKey {
+    key.0 == planner
+      or (identical(@networks.row(key), before.networks.row(key))
+        and identical(@routes.row(key), before.routes.row(key))
+        and identical(@loads.row(key), before.loads.row(key)))
+  }
+    and every key: SizingKey {
+      key.0 == planner or identical(@sizings.row(key), before.sizings.row(key))
+    }
+}
+
+// Each is added once, a load only to a run with no hours, and goes only with its run.
+spec fn State.keeps_routes_and_loads(self, before: State) -> Bool {
+  every key: RunKey {
+    identical(@routes.row(key), before.routes.row(key))
+      or before.routes.row(key) is none
+      or @runs.row(key) is none
+  }
+    and every key: RunKey {
+      identical(@loads.row(key), before.loads.row(key))
+        or (before.loads.row(key) is none and before.totals.count_in(:under(key)) == 0)
+        or (@loads.row(key) is none and @runs.row(key) is none)
+    }
+}
+
+spec fn State.sizings_change_no_run(self, before: State) -> Bool {
+  every key: SizingKey {
+    @sizings.row(key) is none or identical(@sizings.row(key), before.sizings.row(key))
+  }
+    or (identical(@runs, before.runs)
+      and identical(@routes, before.routes)
+      and identical(@loads, before.loads)
+      and identical(@calls, before.calls)
+      and identical(@totals, before.totals)
+      and identical(@tallies, before.tallies))
 }
