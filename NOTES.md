@@ -1,11 +1,7 @@
 # Notes
 
 ## Open questions about the spec
-- What should happen when a destination already lists the last resort, as its first choice or as an
-  alternate? The ticket lets any group be the last resort, and offers it every destination's refused
-  calls, after all the others. But rules 2 and 4 forbid moving it to the end, or trying it again. So it
-  keeps its declared place and is tried once, and may take a call ahead of that destination's later
-  alternates. A second try could never carry the call, and would only add to `overflow_offered`.
+None.
 
 ## Rules that must always hold
 1. An overflow call seizes a circuit only when the group's idle circuits exceed its reservation.
@@ -26,10 +22,15 @@
 12. Every counted arrival is counted once for its own destination, so each hour's figures by
     destination add up to those by group.
 13. A size that was found meets its target when it's replayed, and one circuit fewer misses it or is
-    below the reservation. The same question always gets the same answer.
+    below the reservation. The same question always gets the same answer, unless an earlier release's
+    broke rule 18.
 14. A sizing changes no run.
 15. A group takes a call as the last resort only after the call's first choice and alternates have all
     refused it, and then as overflow. No call is blocked until the last resort has refused it too.
+16. A planner can always delete their runs or their account, and that makes room for others without a
+    restart.
+17. A key is made only from a request whose every field was understood.
+18. A sizing never asks for more circuits, or says `unreachable`, when the run already meets the target.
 
 ## Other rules that a user would notice
 - Accounts share nothing, so a team has to share an account. Anyone who can reach the server may sign
@@ -70,15 +71,16 @@
   seeded.
 - A destination's figures cover all of a load's demands for it. One that has no demand has rows of
   zeros.
-- A replay that has both too many circuits and too large a reservation gets the 400 that names
-  `circuits`.
+- A replay that has both bad circuits and a bad reservation gets the 400 that names `circuits`, unless
+  a value isn't a whole number or is too long to read.
+- A sizing that has ended never changes, even if an earlier release's answer broke rule 18. Ask again
+  for the right one.
 - A sizing's `target` is taken exactly as it's written, so 1 call in 3 misses 0.3333333333333333. A
   null `hours` or `destinations` is the same as leaving it out.
 - A sizing of a run with no load gets 409 `no_load`, even if its group, hours or destinations are
   unknown too.
 - A single sizing can't be deleted, so a run's 101st gets 409. To ask more, size a replay of the run.
-- A run's sizings may end in any order, and a small one can take as long as a large one that's ahead
-  of it.
+- A run's sizings may end in any order.
 - A board moves once for each posted batch or each counted hour of a load, and may skip to the latest
   state. Its feed says only `changed`, and ends when its run is deleted.
 - A key is for a generator, unless it's made with `"for": "board"`. A generator's key posts its
@@ -86,6 +88,11 @@
   sizings. Every other signed-in route answers a key with 401. A key is sent only in a header.
 - Revoking a board's key ends its open feeds too.
 - A `for` that's null or isn't text gets a 400, as an unknown one does.
+- `POST /keys` reads nothing from its query, so any field there gets a 400 that names it, even `for`.
+- A 400 that's about one field of a body names it. A failed login is a 401, and names neither. On the
+  routes for accounts and keys, JSON that repeats a field counts as a body that can't be read.
+- A network's name that's too long gets 404 in a path.
+- A full server may not keep a deletion's idempotency key, and a repeat then gets 404.
 - A planner may have 100 generators' keys, and 100 boards' keys.
 - An account has 100,000 idempotency keys a day, and a body's limit is on its bytes as they're sent,
   so indented or escaped JSON can get 413 where compact JSON fits.

@@ -6,7 +6,7 @@ wall boards, exports hourly blocking figures, and finds how many circuits a grou
 
 Build it with `stet build`, and run `tmp/main`. It listens on `HOST` and `PORT` (127.0.0.1:8080), and
 keeps its data in the folder `DATA` (data). It belongs on a trusted network, since anyone who can reach
-it may sign up, and all accounts share its memory.
+it may sign up, and all accounts share its memory (see [Memory and waits](#memory-and-waits)).
 
 ## A first study
 
@@ -88,9 +88,10 @@ curl -s $api/runs/$run/sizings -H "$planner"
 all. A size meets the target if, in a replay with that size, each judged destination's blocked calls
 are at most that share of its offered calls, both summed over the judged hours. Sizes go from the
 group's reservation up to what the 100,000 circuits allow. A sizing is `searching`, and then:
-- `unreachable`, if the largest size misses the target.
+- `unreachable`, if the group's size in the run and the largest size both miss the target. Another size
+  might still meet it.
 - Otherwise `found`. Its `circuits` meets the target, and one fewer misses it or is below the
-  reservation.
+  reservation. If the run already meets the target, it's never more than the run has.
 
 **Blocking doesn't always fall as circuits are added,** so several sizes may fit that, and the one
 that's found may not be the smallest. The same question always gets the same answer.
@@ -98,15 +99,33 @@ that's found may not be the smallest. The same question always gets the same ans
 `worst` is the judged destination with the highest blocking at the size found, or at the largest if
 it's unreachable. A tie goes to the first in the network, and it's null if none had calls.
 
-A search plays the load up to 18 times, which takes a few minutes for the largest. Searches take turns
-with each other. No load waits for one, but on a small machine they slow it by sharing the processor.
+A search plays the load up to 19 times, which takes a few minutes for the largest. It may take up to 36
+if the run meets the target and a larger size misses it.
+
+## Memory and waits
+
+All stored data is kept in memory. Set the limit with `STET_MEMORY`, as in `STET_MEMORY=2G tmp/main`.
+Otherwise it's the container's limit, or all of the machine's memory. Give it at least 128M, and don't
+lower it on a server that's full. **The largest runs take tens of megabytes each,** and so does each of
+their replays. An account has no limit on bytes, so one planner can fill the server.
+
+It's full at three quarters of the limit. Then a request that adds data gets 507, and a load or a replay
+that doesn't fit stays `playing` until there's room. A sizing stays `searching`.
+
+**To make room, delete runs, networks or an account,** which works on a full server. They're gone at
+once, their room comes back within seconds, and waiting loads are tried again within ten more. Replies
+that are kept for idempotency keys stay for their day, unless the account is deleted.
+
+A small load or sizing may wait behind large ones. Four loads play at once, and at most two of one
+planner's. Searches take turns with each other. No load waits for one, but on a small machine they slow
+it by sharing the processor.
 
 ## Routes
 
 | Route | What it does |
 |-|-|
 | `POST /join`, `/login`, `/logout`, `DELETE /me` | Manage a planner's account |
-| `POST`, `GET /keys`, `DELETE /keys/:id` | Manage keys. One that's `"for": "generator"`, the default, works only on the routes marked \*, and one that's `"for": "board"` only on those marked † |
+| `POST`, `GET /keys`, `DELETE /keys/:id` | Manage keys. One that's `"for": "generator"`, the default, works only on the routes marked \*, and one that's `"for": "board"` only on those marked †. A field other than `label`, `password` and `for` gets 400 |
 | `PUT`, `GET`, `DELETE /networks/:name`, `GET /networks` | Define networks |
 | `POST /runs`, `DELETE /runs/:id` | Start a run on a copy of a network, or delete one |
 | `GET /runs` †, `GET /runs/:id` † | List the runs, or see one's occupancy and totals |
@@ -187,7 +206,8 @@ Of sizings, where a *trial* is one playing of the load with one size:
 - A trial is judged by the destination with the highest blocking, among those that were asked about.
 - A search finds a size only if its trial met the target, and one circuit fewer missed it or is below
   the reservation. It ends as unreachable only if the largest size missed.
-- Each trial after the first at least halves the sizes in doubt.
+- It ends above the group's size in the run, or as unreachable, only if that size was tried and missed.
+- Each trial after the first at least halves the sizes in doubt, apart from one of the run's own size.
 
 Those steps are proved one by one, and **that a sizing's answer is right as a whole is only tested.**
 The proofs don't cover giving a search its run's groups, picking the judged hours and destinations,
@@ -215,7 +235,8 @@ A change is refused unless:
 - A run's stored counts only rise from hour to hour, and end at its totals, in its clock's hour.
 - Each hour's destinations have as many calls in all as its groups do, of each kind: first choice,
   overflow and blocked.
-- The planner has at most 100 networks and 100 runs, and a run at most 100 sizings.
+- The planner has at most 100 networks and 100 runs, and a run at most 100 sizings. That last one isn't
+  checked in a deletion.
 
 ### Only tested
 
@@ -226,6 +247,12 @@ A change is refused unless:
 - That a found size meets its target when it's replayed, and one fewer doesn't: against that model, and
   by real replays in test/sizing.py. Also that the same question gets the same answer, even after a
   crash, that no load waits for a search, and that deleting a run stops its searches.
+- That an answer which was right before searches tried the run's own size is still the answer, and that
+  sizings which had ended stay as they were (test/upgrade_sizings.py).
+- That runs, networks and accounts can be deleted from a full server of 128M to 512M, that this makes
+  room, and that a waiting load then finishes with the right figures (test/full_server.py,
+  test/largest_deletions.py and test/waiting_load.py).
+- That no key is made from a request with an unknown field, and that a 400 about one field names it.
 - That runs from before there were figures by destination keep their figures, and can be replayed and
   sized (test/upgrade.py).
 - That networks and runs from before there was a last resort are as they were, and that those runs and

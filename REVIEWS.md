@@ -1,5 +1,8 @@
 # Reviews
 
+The bugs below are fixed, and the owner has answered every question. README.md and NOTES.md have the
+rules.
+
 ## 2027-01-07: a third review, of full servers, upgrades, keys and feeds
 **Two bugs were found: a small server that's full can't be emptied, and some errors lack their field.**
 No call was routed or counted wrongly, and no data was lost. The second review's bug is still there.
