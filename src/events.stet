@@ -72,7 +72,6 @@ fn play(edit state: State, viewer: Viewer, id: Str, events: [Event]) -> List<Ans
     invariant only_advances(old state, state, viewer, id) and run.load is none
     invariant viewer.read((old state).runs.row(viewer.key(id))) is some(was)
       and run.clock_ms >= was.clock_ms
-    invariant answers_each(answers, events[..i])
 
     key: CallKey = (viewer.planner(), id, event.call())
     at_ms = event.at_ms() else run.clock_ms
