@@ -225,12 +225,23 @@ fn ask_for_key(ann: TestClient, fields: [(Text, Text)], sending: Sending) -> Rep
     :as_json => ann.post("/keys", json.encode(Map.of_pairs(all)))
     :as_form => ann.post("/keys", url.build_query(params), :form)
     :as_multipart => {
-      form = multipart.encode(all.map(((name, value)) => multipart.Part.field(name, value)))
-      ann.with_header("content-type", form.content_type).call_with_bytes("POST", "/keys", form.body)
+      parts = all.map(((name, value)) => {
+        quoted = name.replace(`"`, "%22").replace("\r", "%0D").replace("\n", "%0A")
+        "--edge\r\ncontent-disposition: form-data; name=\"{quoted}\"\r\n\r\n{value}\r\n"
+      })
+
+      ann.with_header("content-type", "multipart/form-data; boundary=edge")
+        .call_with_bytes("POST", "/keys", parts.join("") + "--edge--\r\n")
     }
     :in_query =>
       ann.post("/keys?{url.build_query(params[..1])}", url.build_query(params[1..]), :form)
   }
+}
+
+// A part's header can't hold every name, such as one with a NUL.
+fn fits_in_multipart(name: Str) -> Bool {
+  _ = multipart.encode([:field(name, "")]) catch _ { return false }
+  true
 }
 
 test "a key is made only if every field was understood, however it's sent" (
@@ -240,7 +251,11 @@ test "a key is made only if every field was understood, however it's sent" (
   with_server(() => {
     ann = planner("ann")
     refused = ask_for_key(ann, [(name, "board"), ("label", "lab")], sending)
-    expect refused.status() == 400 and refused.text_at("field") == name
+    expect refused.status() == 400
+    if sending is not :as_multipart or fits_in_multipart(name) {
+      expect refused.text_at("field") == name
+    }
+
     expect ann.get("/keys").int_at("keys.size") == 0
 
     made = ask_for_key(ann, [("for", "board"), ("label", "lab")], sending)
@@ -249,5 +264,14 @@ test "a key is made only if every field was understood, however it's sent" (
     } else {
       expect made.status() == 201 and made.text_at("for") == "board"
     }
+  })
+}
+
+test "a multipart form makes no key if a field's name can't be read" {
+  with_server(() => {
+    ann = planner("ann")
+    fields: List<(Text, Text)> = [(each("\0", "for\0", "for\\"), "board"), ("label", "lab")]
+    expect ask_for_key(ann, fields, :as_multipart).status() == 400
+    expect ann.get("/keys").int_at("keys.size") == 0
   })
 }
