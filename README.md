@@ -254,7 +254,7 @@ A change is refused unless:
   test/largest_deletions.py and test/waiting_load.py).
 - That no key is made from a request with an unknown field, and that a 400 about one field names it.
 - That runs from before there were figures by destination keep their figures, and can be replayed and
-  sized (test/upgrade.py).
+  sized (test/upgrade_destinations.py).
 - That networks and runs from before there was a last resort are as they were, and that those runs and
   their replays don't gain one (test/upgrade_last_resort.py).
 - Seeded traffic: its rates, order and holding times, its blocking against Erlang B and the theory of

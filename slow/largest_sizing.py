@@ -8,18 +8,18 @@ import sys
 
 sys.path.insert(0, str(pathlib.Path(__file__).resolve().parent.parent / "test"))
 
-from built_server import await_finish, await_sizings, call, sign_in, start, timed
-from largest import DESTINATIONS, HOURS, define_network, name, post_largest_load
+from built_server import (
+    Server, await_finish, await_sizings, call, loaded_run, replay_of, sign_in, timed
+)
+from largest_inputs import DESTINATIONS, HOURS, define_largest_network, largest_load, name
 
-server = start()
-try:
+with Server():
     sign_in("/join")
-    define_network()
-    seeded = post_largest_load()
+    define_largest_network()
+    seeded = loaded_run("largest", largest_load())
 
     # Halving the other groups leaves room for sizes up to 50,000.
-    circuits = {name("g", g): 251 for g in range(1, 200)}
-    run = "/runs/" + call("POST", seeded + "/replays", {"circuits": circuits})["run"]["id"]
+    run = replay_of(seeded, circuits={name("g", g): 251 for g in range(1, 200)})
     call("POST", run + "/sizings", {
         "group": name("g", 0),
         "target": 0.7,
@@ -31,6 +31,3 @@ try:
     print(sizing["status"], sizing["circuits"], sizing["worst"])
     assert sizing["status"] == "found"
     assert sizing["worst"]["blocked"] * 10 <= 7 * sizing["worst"]["offered"]
-finally:
-    server.kill()
-    server.wait()

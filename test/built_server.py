@@ -11,16 +11,27 @@ import urllib.request
 headers = {"content-type": "application/json"}
 
 
-def start():
-    server = subprocess.Popen([os.environ["PROGRAM"]], stdout=subprocess.PIPE)
-    assert server.stdout.readline(), "the server didn't start"
-    return server
+class Server:
+    """Runs the built server for the length of a `with` block, on the data in this folder."""
 
+    def __enter__(self):
+        self.start()
+        return self
 
-def restart(server):
-    server.kill()
-    server.wait()
-    return timed("restart", start)
+    def __exit__(self, *_):
+        self.kill()
+
+    def start(self):
+        self.process = subprocess.Popen([os.environ["PROGRAM"]], stdout=subprocess.PIPE)
+        assert self.process.stdout.readline(), "the server didn't start"
+
+    def kill(self):
+        self.process.kill()
+        self.process.wait()
+
+    def restart(self):
+        self.kill()
+        timed("restart", self.start)
 
 
 def session(path, name):
@@ -51,6 +62,29 @@ def status_of(method, path, body=None, extra={}):
         return send(method, path, body, extra).status
     except urllib.error.HTTPError as refusal:
         return refusal.code
+
+
+def path_of(summary):
+    return "/runs/" + summary["id"]
+
+
+def listed_runs():
+    """Returns the path of each of Ann's runs, oldest first."""
+    return [path_of(summary) for summary in call("GET", "/runs")["runs"]]
+
+
+def new_run(network):
+    return path_of(call("POST", "/runs", {"network": network})["run"])
+
+
+def loaded_run(network, load):
+    run = new_run(network)
+    call("POST", run + "/load", load)
+    return run
+
+
+def replay_of(run, **changes):
+    return path_of(call("POST", run + "/replays", changes)["run"])
 
 
 def csv_rows(path):

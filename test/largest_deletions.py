@@ -6,37 +6,36 @@ that can be large needs a function in KINDS.
 """
 import itertools
 
-import largest
-from built_server import await_true, call, send_bytes, status_of, timed
+from built_server import await_true, call, loaded_run, new_run, send_bytes, status_of, timed
+from largest_inputs import define_largest_network, largest_load, largest_network, post_arrivals
 from small_server import PAIR, SmallServer
 
 
 def networks():
     paths = [f"/networks/{number}" for number in range(5)]
     for path in paths:
-        call("PUT", path, largest.network())
+        call("PUT", path, largest_network())
     return paths
 
 
 def loads():
-    largest.define_network()
-    return [largest.post_largest_load()]
+    define_largest_network()
+    return [loaded_run("largest", largest_load())]
 
 
 def hours_and_calls():
-    largest.define_network()
-    run = largest.new_run()
+    define_largest_network()
+    run = new_run("largest")
     for batch in range(30):
         first_hour = min(batch * 100, 743)
-        largest.post_arrivals(run, batch * 1000, lambda d: min(first_hour + d // 10, 743) * 3600000)
+        post_arrivals(run, batch * 1000, lambda d: min(first_hour + d // 10, 743) * 3600000)
     return [run]
 
 
 def sizings():
     call("PUT", "/networks/pair", PAIR)
-    run = "/runs/" + call("POST", "/runs", {"network": "pair"})["run"]["id"]
     demand = {"destination": "york", "calls_per_hour": [400], "mean_hold_seconds": 180}
-    call("POST", run + "/load", {"seed": 1, "demands": [demand]})
+    run = loaded_run("pair", {"seed": 1, "demands": [demand]})
     question = b'{"group":"direct","target":0.0' + b"1" * 1_000_000 + b"}"
     for _ in range(5):
         send_bytes("POST", run + "/sizings", question)
@@ -56,7 +55,7 @@ def delete_from_full_server(store, is_leaving):
             assert status_of("DELETE", path) == 204
 
         # Each kind takes over 5 MB, and these take about 2 MB, so it's more than a sliver that's free.
-        network = largest.network()
+        network = largest_network()
         del network["destinations"][50:]
         await_true(lambda: all(
             status_of("PUT", f"/networks/{number}", network, server.bob) == 204

@@ -1,10 +1,10 @@
 #!/usr/bin/env python3
 """Sizes a load whose trials take real time, which they don't in a scene."""
 import time
-import urllib.error
 
 from built_server import (
-    await_finish, await_sizings, call, csv_rows, restart, send, sign_in, start, timed
+    Server, await_finish, await_sizings, call, csv_rows, loaded_run, replay_of, sign_in, status_of,
+    timed,
 )
 
 # Each of these quotes takes two bytes in JSON and in CSV, which makes the largest bodies.
@@ -12,14 +12,12 @@ PLACES = [f"d{number}".ljust(64, '"') for number in range(1000)]
 QUESTION = {"group": "g", "target": 0.01, "destinations": PLACES, "hours": list(range(744))}
 
 
-def loaded_run(calls_per_hour):
+def load_of(calls_per_hour):
     demands = [
         {"destination": place, "calls_per_hour": [calls_per_hour] * 744, "mean_hold_seconds": 180}
         for place in PLACES
     ]
-    run = "/runs/" + call("POST", "/runs", {"network": "one"})["run"]["id"]
-    call("POST", run + "/load", {"seed": 1, "demands": demands})
-    return run
+    return {"seed": 1, "demands": demands}
 
 
 def answer_of(sizing):
@@ -27,7 +25,7 @@ def answer_of(sizing):
 
 
 def meets_target(run, circuits):
-    replay = "/runs/" + call("POST", run + "/replays", {"circuits": {"g": circuits}})["run"]["id"]
+    replay = replay_of(run, circuits={"g": circuits})
     await_finish(replay)
     margins = dict.fromkeys(PLACES, 0)
     for row in timed("download the destinations", lambda: csv_rows(replay + "/destinations.csv")):
@@ -35,8 +33,7 @@ def meets_target(run, circuits):
     return min(margins.values()) >= 0
 
 
-server = start()
-try:
+with Server() as server:
     sign_in("/join")
     call("PUT", "/networks/one", {
         "groups": [{"name": "g", "circuits": 100, "reserved": 0}],
@@ -44,21 +41,17 @@ try:
     })
 
     # A run that's deleted takes its searches with it. They would otherwise take many minutes.
-    doomed = loaded_run(60)
+    doomed = loaded_run("one", load_of(60))
     for _ in range(100):
         call("POST", doomed + "/sizings", QUESTION)
     listed = timed("list 100 sizings", lambda: call("GET", doomed + "/sizings"))["sizings"]
     assert [sizing["destinations"] for sizing in listed] == [PLACES] * 100
 
-    run = loaded_run(2)
+    run = loaded_run("one", load_of(2))
     timed("play a load meanwhile", lambda: await_finish(run))
     assert call("GET", doomed + "/sizings")["sizings"][0]["status"] == "searching"
     call("DELETE", doomed)
-    try:
-        send("GET", doomed + "/sizings")
-        raise AssertionError("a deleted run's sizings were listed")
-    except urllib.error.HTTPError as refusal:
-        assert refusal.code == 404
+    assert status_of("GET", doomed + "/sizings") == 404
 
     call("POST", run + "/sizings", QUESTION)
     [undisturbed] = timed("size the next run", lambda: await_sizings(run))
@@ -67,11 +60,8 @@ try:
     for _ in range(2):
         time.sleep(0.2)
         assert call("GET", run + "/sizings")["sizings"][1]["status"] == "searching"
-        server = restart(server)
+        server.restart()
     assert answer_of(await_sizings(run)[1]) == answer_of(undisturbed)
 
     found = undisturbed["circuits"]
     assert meets_target(run, found) and not meets_target(run, found - 1)
-finally:
-    server.kill()
-    server.wait()

@@ -3,10 +3,10 @@ import os
 import shutil
 import time
 
-import largest
 from built_server import (
-    await_true, call, headers, restart, session, sign_in, start, status_of
+    Server, await_true, call, headers, loaded_run, replay_of, session, sign_in, status_of
 )
+from largest_inputs import largest_network
 
 PAIR = {
     "groups": [
@@ -40,7 +40,7 @@ WIDE_LOAD = {
 }
 
 
-class SmallServer:
+class SmallServer(Server):
     """A new server, where Ann is signed in and Bob has the network "pair"."""
 
     def __init__(self, memory):
@@ -48,7 +48,7 @@ class SmallServer:
 
     def __enter__(self):
         headers.pop("authorization", None)
-        self.process = start()
+        self.start()
         self.bob = session("/join", "bob")
         self.fillers = [session("/join", f"filler {number}") for number in range(10)]
         sign_in("/join")
@@ -56,12 +56,8 @@ class SmallServer:
         return self
 
     def __exit__(self, *_):
-        self.process.kill()
-        self.process.wait()
+        self.kill()
         shutil.rmtree("data")
-
-    def restart(self):
-        self.process = restart(self.process)
 
     def bobs_new_run(self):
         return status_of("POST", "/runs", {"network": "pair"}, self.bob)
@@ -71,16 +67,15 @@ class SmallServer:
 
     def fill(self, replays):
         """Returns Ann's runs, oldest first, once they've used up the memory."""
-        runs = [wide_run()]
-        for _ in range(replays):
-            runs.append("/runs/" + call("POST", runs[0] + "/replays", {})["run"]["id"])
+        original = wide_run()
+        runs = [original] + [replay_of(original) for _ in range(replays)]
         await_true(has_stopped_playing)
         self.use_up_the_rest()
         return runs
 
     def use_up_the_rest(self):
         """Has others define ever smaller networks, until Bob still gets 507 after a pause."""
-        network, count, refusals = largest.network(), 0, 0
+        network, count, refusals = largest_network(), 0, 0
         while refusals < 3:
             filler = self.fillers[count // 100]
             if status_of("PUT", f"/networks/{count}", network, filler) == 204:
@@ -93,9 +88,7 @@ class SmallServer:
 
 def wide_run():
     call("PUT", "/networks/wide", WIDE)
-    run = "/runs/" + call("POST", "/runs", {"network": "wide"})["run"]["id"]
-    call("POST", run + "/load", WIDE_LOAD)
-    return run
+    return loaded_run("wide", WIDE_LOAD)
 
 
 def has_stopped_playing():

@@ -5,7 +5,9 @@ That release made before_last_resort.tar.gz. It has Ann's network "town" (src/sc
 runs on it, in this order: one that played `town_load`, one whose direct group is full of posted calls
 to Hull, and one that had nothing.
 """
-from built_server import await_finish, await_sizings, call, restart, sign_in, start
+from built_server import (
+    Server, await_finish, await_sizings, call, listed_runs, loaded_run, replay_of, sign_in
+)
 from old_data import TOWN_DESTINATIONS, TOWN_HOURS, TOWN_LOAD, lines, unpack
 
 TOWN = {
@@ -21,10 +23,6 @@ TOWN = {
 }
 
 
-def replay_of(run):
-    return "/runs/" + call("POST", run + "/replays", {})["run"]["id"]
-
-
 def check_old_figures(run):
     await_finish(run)
     assert lines(run + "/hours.csv") == TOWN_HOURS
@@ -32,10 +30,9 @@ def check_old_figures(run):
 
 
 unpack("before_last_resort.tar.gz")
-server = start()
-try:
+with Server() as server:
     sign_in("/login")
-    played, posted, unused = ("/runs/" + run["id"] for run in call("GET", "/runs")["runs"])
+    played, posted, unused = listed_runs()
     assert call("GET", "/networks/town") == TOWN
     for run in (played, replay_of(played)):
         check_old_figures(run)
@@ -43,7 +40,7 @@ try:
     spare = {"name": "spare", "circuits": 10, "reserved": 0}
     with_spare = {**TOWN, "groups": TOWN["groups"] + [spare], "last_resort": "spare"}
     call("PUT", "/networks/town", with_spare)
-    server = restart(server)
+    server.restart()
     assert call("GET", "/networks/town") == with_spare
 
     # No old run gains the last resort, even if its traffic comes only now.
@@ -58,10 +55,6 @@ try:
     assert await_sizings(played)[0]["worst"] == {"destination": "hull", "offered": 55, "blocked": 22}
 
     # A new run has it.
-    new = "/runs/" + call("POST", "/runs", {"network": "town"})["run"]["id"]
-    call("POST", new + "/load", TOWN_LOAD)
+    new = loaded_run("town", TOWN_LOAD)
     await_finish(new)
     assert lines(new + "/destinations.csv")[-1] == "1,hull,35,17,16,2,0.057143"
-finally:
-    server.kill()
-    server.wait()

@@ -5,7 +5,7 @@ That release made before_own_size.tar.gz. It has Ann's two runs on "pair" (src/s
 seeds 124 and 143. Each has a sizing of `direct` for 0.02 that had ended, and the first has another
 that was killed while it was searching.
 """
-from built_server import await_sizings, call, restart, sign_in, start
+from built_server import Server, await_sizings, call, listed_runs, sign_in
 from old_data import unpack
 
 
@@ -14,16 +14,12 @@ def answers(run):
 
 
 unpack("before_own_size.tar.gz")
-server = start()
-try:
+with Server() as server:
     sign_in("/login")
-    runs = ["/runs/" + run["id"] for run in call("GET", "/runs")["runs"]]
+    runs = listed_runs()
     for run in runs:
         call("POST", run + "/sizings", {"group": "direct", "target": 0.02})
 
-    server = restart(server)
+    server.restart()
     assert answers(runs[0]) == [("found", 28), ("found", 26), ("found", 26)]
     assert answers(runs[1]) == [("unreachable", None), ("found", 22)]
-finally:
-    server.kill()
-    server.wait()

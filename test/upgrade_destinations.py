@@ -8,7 +8,9 @@ that had nothing, and one that was killed during its load's warm-up. The network
 import json
 import urllib.error
 
-from built_server import await_finish, await_sizings, call, restart, send, sign_in, start
+from built_server import (
+    Server, await_finish, await_sizings, call, listed_runs, replay_of, send, sign_in
+)
 from old_data import TOWN_DESTINATIONS, TOWN_HOURS, TOWN_LOAD, lines, unpack
 
 
@@ -40,12 +42,9 @@ def check_sizings(run):
 
 
 unpack("before_destinations.tar.gz")
-server = start()
-try:
+with Server() as server:
     sign_in("/login")
-    played, posted, released, for_events, for_load, playing = (
-        "/runs/" + run["id"] for run in call("GET", "/runs")["runs"]
-    )
+    played, posted, released, for_events, for_load, playing = listed_runs()
 
     # Runs that had traffic have no figures by destination, and more traffic doesn't change that.
     assert all(has_no_figures(run) for run in (played, posted, released, playing))
@@ -58,10 +57,10 @@ try:
     assert lines(for_events + "/destinations.csv") == []
     post_arrival(for_events, "leeds")
     call("POST", for_load + "/load", TOWN_LOAD)
-    replay = "/runs/" + call("POST", played + "/replays", {})["run"]["id"]
+    replay = replay_of(played)
     check_sizings(played)
 
-    server = restart(server)
+    server.restart()
     assert all(has_no_figures(run) for run in (played, posted, released, playing))
     assert lines(played + "/hours.csv") == TOWN_HOURS
     assert lines(for_events + "/destinations.csv") == [
@@ -70,6 +69,3 @@ try:
     for run in (for_load, replay):
         await_finish(run)
         assert lines(run + "/destinations.csv") == TOWN_DESTINATIONS
-finally:
-    server.kill()
-    server.wait()
