@@ -1,7 +1,7 @@
 import server/scenarios
 import ./run { hour_ms }
 import ./scenes {
-  arrival_of, destinations_of, hours_of, new_run, north, planner, played_town, post_events,
+  arrival_of, define, destinations_of, hours_of, new_run, north, planner, played_town, post_events,
   release_of, replayed, town, with_server,
 }
 
@@ -49,7 +49,7 @@ test "a call counts in the hour that it arrives, however the events are batched"
 test "a group's name can't run as a spreadsheet's formula" {
   with_server(() => {
     ann = planner("ann")
-    expect ann.put("/networks/north", north.replace("direct", "=1+1")).status() == 204
+    define(ann, "north", north.replace("direct", "=1+1"))
     run = new_run(ann)
     _ = post_events(ann, run, [arrival_of("a", "york")])
     expect hours_of(ann, run)[1] == "0,'=1+1,1,0,1,1,0,0,1,0,0.000000"
@@ -67,7 +67,7 @@ test "each posted call counts for its own destination, and a refused batch for n
     small = town
       .replace(`"circuits":20,`, `"circuits":1,`)
       .replace(`"circuits":30,"reserved":3`, `"circuits":2,"reserved":1`)
-    expect ann.put("/networks/small", small).status() == 204
+    define(ann, "small", small)
     run = new_run(ann, "small")
     expect destinations_of(ann, run) == [destinations_header]
 
@@ -130,7 +130,7 @@ test "a load's calls count for their own destinations, whatever becomes of the n
 test "a destination's name can't run as a spreadsheet's formula" {
   with_server(() => {
     ann = planner("ann")
-    expect ann.put("/networks/north", north.replace("york", "=1+1")).status() == 204
+    define(ann, "north", north.replace("york", "=1+1"))
     run = new_run(ann)
     _ = post_events(ann, run, [arrival_of("a", "=1+1")])
     expect destinations_of(ann, run)[1] == "0,'=1+1,1,1,0,0,0.000000"

@@ -8,7 +8,7 @@ import ./scenes {
 
 with scenarios
 
-test "a key feeds its own planner's runs until it's revoked" {
+test "a generator's key feeds its own planner's runs until it's revoked" {
   with_server(() => {
     ann = planner("ann")
     (run, bos_run) = (new_run(ann), new_run(planner("bo")))
@@ -23,7 +23,7 @@ test "a key feeds its own planner's runs until it's revoked" {
   })
 }
 
-test "a key ends with its planner's account, even if the name is taken again" {
+test "a generator's key ends with its planner's account, even if the name is taken again" {
   with_server(() => {
     ann = planner("ann")
     generator = new_generator(ann)
@@ -34,7 +34,7 @@ test "a key ends with its planner's account, even if the name is taken again" {
   })
 }
 
-test "a key can't read figures, change a network, delete a run or make another key" {
+test "a generator's key can't read figures, change a network, delete a run or make another key" {
   with_server(() => {
     ann = planner("ann")
     run = new_run(ann)

@@ -3,8 +3,8 @@ import json
 import server/scenarios { TestClient, kill, start }
 import ./network { Destination, Group, Network }
 import ./scenes {
-  arrival_of, await_finish, await_sizings, calls_to, destinations_of, hours_of, new_run,
-  post_events, release_of, replayed, sign_up, town, town_load, with_server,
+  arrival_of, await_sizings, calls_to, define, destinations_of, hours_of, new_run, played_town,
+  post_events, release_of, replayed, sign_up, town, with_server,
 }
 
 with scenarios
@@ -20,10 +20,6 @@ const county: Str = `{"groups":[`
 
 fn county_with(last_resort_json: Str) -> Text {
   county.replace(`"last_resort":"spare"`, `"last_resort":` + last_resort_json)
-}
-
-fn define(client: TestClient, name: Str, network: Str) {
-  expect client.put("/networks/{name}", network).status() == 204
 }
 
 // Posts an arrival for each call and destination. Returns the group that carries it, or "blocked".
@@ -141,22 +137,16 @@ test "a destination that lists the last resort tries it once, where it's listed"
 
 // ## Seeded loads
 
-// Defines "town" with a last resort, and returns the path of a run on it that has played
-// `town_load`.
-fn played_town_with_spare(client: TestClient) -> Text {
+fn town_with_spare() -> Text {
   plain = json.decode<Network>(town) catch _ { panic("it's valid") }
   groups = plain.groups + [Group { name: "spare", circuits: 10, reserved: 0 }]
-  define(client, "town", json.encode(Network { ..plain, groups, last_resort: "spare" }))
-  run = new_run(client, "town")
-  expect client.post("{run}/load", town_load).status() == 202
-  await_finish(client, run)
-  run
+  json.encode(Network { ..plain, groups, last_resort: "spare" })
 }
 
 test "a load's calls overflow to the last resort" {
   with_server(() => {
     ann = sign_up("ann")
-    run = played_town_with_spare(ann)
+    run = played_town(ann, town_with_spare())
     expect hours_of(ann, run).filter(row => row.contains("spare"))
       == ["0,spare,10,0,0,0,20,20,20,0,", "1,spare,10,0,0,0,189,143,143,0,"]
     expect destinations_of(ann, run)[1..] == [
@@ -173,7 +163,7 @@ test "a load's calls overflow to the last resort" {
 test "replays and sizings keep the last resort once its network is gone, and can resize it" {
   with_server(() => {
     ann = sign_up("ann")
-    run = played_town_with_spare(ann)
+    run = played_town(ann, town_with_spare())
     expect ann.delete("/networks/town").status() == 204
     kill()
     start([])

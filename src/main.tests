@@ -4,8 +4,8 @@ import server/request_search
 import server/scenarios { anonymous, day, wait }
 import server/two_worlds
 import ./scenes {
-  arrival_of, log_in, new_board, new_generator, new_run, north, planner, post_events, release_of,
-  rush_hour, await_finish, await_sizings, sign_up, with_server,
+  arrival_of, await_sizings, log_in, new_board, new_generator, new_run, north, planner, played_run,
+  post_events, release_of, rush_hour, sign_up, with_server,
 }
 
 with scenarios
@@ -19,9 +19,7 @@ fn set_up_customer(name: Str) -> Customer {
   run = new_run(owner, name)
   _ = post_events(owner, run, [arrival_of("{name} 1", "york"), arrival_of("{name} 2", "york")])
   _ = post_events(owner, run, [release_of("{name} 1", 4_000_000)])
-  seeded = new_run(owner, name)
-  _ = owner.post("{seeded}/load", rush_hour)
-  await_finish(owner, seeded)
+  seeded = played_run(owner, name)
   _ = owner.post("{seeded}/replays", `{"reserved":{"direct":1}}`)
   question = `{"group":"direct","target":0,"hours":[0,1],"destinations":["leeds","york"]}`
   _ = owner.post("{seeded}/sizings", question)

@@ -6,8 +6,8 @@ import server/scenarios { TestClient }
 import ./load { Demand, Load }
 import ./network { Destination, Group, Network }
 import ./scenes {
-  arrival_of, await_finish, await_sizings, destinations_of, hours_of, new_run, north, post_events,
-  release_of, sign_up, with_server,
+  arrival_of, await_finish, await_sizings, busy, define, destinations_of, give_load, hours_of,
+  new_run, north, path_of, post_events, release_of, sign_up, with_server,
 }
 
 with scenarios
@@ -152,7 +152,7 @@ fn Plan.network(self) -> Network {
 }
 
 fn run_on(client: TestClient, network: Network) -> Text {
-  expect client.put("/networks/drawn", json.encode(network)).status() == 204
+  define(client, "drawn", json.encode(network))
   new_run(client, "drawn")
 }
 
@@ -281,7 +281,7 @@ test "a load and its replay agree with the model" (
   with_server(() => {
     ann = sign_up("ann")
     (run, load) = (run_on(ann, plan.network()), load_of(seed, streams, warm_up_hours))
-    expect ann.post("{run}/load", json.encode(load)).status() == 202
+    give_load(ann, run, json.encode(load))
 
     var changed = plan.network(), circuits = json.object(), reserved = json.object()
     for i, beyond_reserved in sizes {
@@ -297,10 +297,9 @@ test "a load and its replay agree with the model" (
     }
 
     // The original may still be playing, and the planner's network has been replaced.
-    expect ann.put("/networks/drawn", north).status() == 204
+    define(ann, "drawn", north)
     changes = json.object().object("circuits", circuits).object("reserved", reserved)
-    created = ann.post("{run}/replays", changes.finish())
-    replay = "/runs/{created.text_at("run.id")}"
+    replay = path_of(ann.post("{run}/replays", changes.finish()))
     for (path, network) in [(run, plan.network()), (replay, changed)] {
       await_finish(ann, path)
       expect ann.get(path).int_at("run.load.seed") == seed
@@ -365,7 +364,7 @@ test "a sizing agrees with the model" (
     ann = sign_up("ann")
     (network, load) = (plan.network(), load_of(seed, streams, warm_up_hours))
     run = run_on(ann, network)
-    expect ann.post("{run}/load", json.encode(load)).status() == 202
+    give_load(ann, run, json.encode(load))
     expect ann.post("{run}/sizings", ask.body()).status() == 202
 
     listed = await_sizings(ann, run)

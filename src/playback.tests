@@ -1,18 +1,12 @@
 import tasks
 import server/scenarios { TestClient, kill, set_disk_fault, start, wait }
 import ./scenes {
-  arrival_of, await_finish, destinations_of, hours_of, new_generator, new_run, new_run_on_one,
-  north, planner, post_events, release_of, rush_hour, with_server,
+  arrival_of, await_finish, define, destinations_of, give_load, hours_of, loaded_run, new_generator,
+  new_run, new_run_on_one, north, planner, post_events, release_of, replayed, rush_hour,
+  with_server,
 }
 
 with scenarios
-
-// Returns the path of a new run that has been given the load.
-fn loaded_run(client: TestClient) -> Text {
-  run = new_run(client)
-  expect client.post("{run}/load", rush_hour).status() == 202
-  run
-}
 
 fn final_hours(client: TestClient, run: Str) -> List<Text> {
   await_finish(client, run)
@@ -163,7 +157,7 @@ fn load_on_one(rates: List<Int>, warm_up: Str?) -> Text {
 
 fn loaded_on_one(client: TestClient, rates: List<Int>, warm_up: Str?) -> Text {
   run = new_run_on_one(client)
-  expect client.post("{run}/load", load_on_one(rates, warm_up)).status() == 202
+  give_load(client, run, load_on_one(rates, warm_up))
   run
 }
 
@@ -199,12 +193,11 @@ test "a replay plays its original's warm-up, with its own reservations" {
     larger = north
       .replace(`"circuits":1,`, `"circuits":20,`)
       .replace(`"circuits":3,"reserved":2`, `"circuits":30,"reserved":3`)
-    expect ann.put("/networks/north", larger).status() == 204
-    run = new_run(ann)
+    define(ann, "north", larger)
     load = `{"seed":7,"warm_up_hours":1,"demands":[`
       + `{"destination":"york","calls_per_hour":[400,700],"mean_hold_seconds":180},`
       + `{"destination":"leeds","calls_per_hour":[350,400],"mean_hold_seconds":180}]}`
-    expect ann.post("{run}/load", load).status() == 202
+    run = loaded_run(ann, "north", load)
     expect final_hours(ann, run)[1..] == [
       "0,direct,20,0,389,350,0,0,350,5,0.012853",
       "0,tandem,30,3,362,353,39,34,387,9,0.024862",
@@ -214,8 +207,8 @@ test "a replay plays its original's warm-up, with its own reservations" {
 
     expect shown_at(ann, run, ["run.arrivals", "run.carried", "run.blocked"]) == [1801, 1612, 189]
 
-    replay = "/runs/{ann.post("{run}/replays", `{"reserved":{"tandem":0}}`).text_at("run.id")}"
-    expect final_hours(ann, replay)[1..].filter_map(row => row.split(',').get(9)?.to_int())
+    replay = replayed(ann, run, `{"reserved":{"tandem":0}}`)
+    expect hours_of(ann, replay)[1..].filter_map(row => row.split(',').get(9)?.to_int())
       == [1, 10, 56, 77]
     expect shown_at(ann, replay, ["run.load.warm_up_hours", "run.arrivals", "run.blocked"])
       == [1, 1801, 144]

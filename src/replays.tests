@@ -1,17 +1,9 @@
 import server/scenarios { TestClient }
 import ./scenes {
-  await_finish, calls_to, hours_of, new_run, planner, played_pair, played_town, replayed, rush_hour,
-  with_server,
+  calls_to, hours_of, new_run, planner, played_pair, played_run, played_town, replayed, with_server,
 }
 
 with scenarios
-
-fn finished_run(client: TestClient) -> Text {
-  run = new_run(client)
-  _ = client.post("{run}/load", rush_hour)
-  await_finish(client, run)
-  run
-}
 
 // Returns each hour's and group's first_choice_offered.
 fn offered(client: TestClient, run: Str) -> List<Text?> {
@@ -21,7 +13,7 @@ fn offered(client: TestClient, run: Str) -> List<Text?> {
 test "a replay with no changes has the same figures, even once the network is gone" {
   with_server(() => {
     ann = planner("ann")
-    run = finished_run(ann)
+    run = played_run(ann)
     expect ann.delete("/networks/north").status() == 204
     replay = replayed(ann, run, "\{}")
     expect hours_of(ann, replay) == hours_of(ann, run)
@@ -32,7 +24,7 @@ test "a replay with no changes has the same figures, even once the network is go
 test "without its reservation, the tandem is offered the same calls and blocks more of them" {
   with_server(() => {
     ann = planner("ann")
-    run = finished_run(ann)
+    run = played_run(ann)
     protected = ann.get(run)
     replay = replayed(ann, run, `{"reserved":{"tandem":0}}`)
     exposed = ann.get(replay)
@@ -49,7 +41,7 @@ test "a replay needs a seeded run, and reservations that fit its groups" {
     ann = planner("ann")
     expect ann.post("{new_run(ann)}/replays", "\{}").text_at("error") == "no_load"
 
-    run = finished_run(ann)
+    run = played_run(ann)
     for changes in [`{"reserved":{"tandem":4}}`, `{"reserved":{"tandom":1}}`] {
       expect ann.post("{run}/replays", changes).status() == 400
     }

@@ -1,6 +1,6 @@
 import runtime
 import server/scenarios { kill, start, stored_rows, wait }
-import ./scenes { arrival_of, new_run, north, planner, post_events, with_server }
+import ./scenes { arrival_of, define, new_run, north, planner, post_events, with_server }
 
 with scenarios
 
@@ -8,7 +8,7 @@ test "a run starts idle, and keeps its own copy of the network" {
   with_server(() => {
     ann = planner("ann")
     run = new_run(ann)
-    expect ann.put("/networks/north", north.replace(`"reserved":2`, `"reserved":0`)).status() == 204
+    define(ann, "north", north.replace(`"reserved":2`, `"reserved":0`))
     expect ann.delete("/networks/north").status() == 204
 
     shown = ann.get(run)
@@ -48,8 +48,7 @@ test "a deleted run's calls are swept away, even after a crash or once its plann
   set_time_limit(2m)
   with_server(() => {
     (ann, bo) = (planner("ann"), planner("bo"))
-    expect ann.put("/networks/north", north.replace(`"circuits":1`, `"circuits":9000`)).status()
-      == 204
+    define(ann, "north", north.replace(`"circuits":1`, `"circuits":9000`))
     run = new_run(ann)
     for batch in 0..3 {
       var events = List<Text>()

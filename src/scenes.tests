@@ -21,10 +21,14 @@ pub const north: Str = `{"groups":[`
   + `{"name":"york","first_choice":"direct","alternates":["tandem"]},`
   + `{"name":"leeds","first_choice":"tandem","alternates":[]}]}`
 
+pub fn define(client: TestClient, name: Str, network: Str) {
+  expect client.put("/networks/{name}", network).status() == 204
+}
+
 // Signs up a planner who has the network "north".
 pub fn planner(name: Str) -> TestClient {
   client = sign_up(name)
-  expect client.put("/networks/north", north).status() == 204
+  define(client, "north", north)
   client
 }
 
@@ -32,13 +36,17 @@ pub fn planner(name: Str) -> TestClient {
 pub fn new_run_on_one(client: TestClient) -> Text {
   one = `{"groups":[{"name":"g","circuits":200,"reserved":0}],`
     + `"destinations":[{"name":"d","first_choice":"g"}]}`
-  expect client.put("/networks/one", one).status() == 204
+  define(client, "one", one)
   new_run(client, "one")
 }
 
 // Starts a run, and returns its path.
 pub fn new_run(client: TestClient, network: Str = "north") -> Text {
-  created = client.post("/runs", json.object().put("network", network).finish())
+  path_of(client.post("/runs", json.object().put("network", network).finish()))
+}
+
+// Returns the path of the run that a request has started.
+pub fn path_of(created: Reply) -> Text {
   expect created.status() == 201
   "/runs/{created.text_at("run.id")}"
 }
@@ -108,6 +116,24 @@ pub const rush_hour: Str = `{"seed":7,"demands":[`
   + `{"destination":"york","calls_per_hour":[100,200,0],"mean_hold_seconds":180},`
   + `{"destination":"leeds","calls_per_hour":[30,40,30],"mean_hold_seconds":180}]}`
 
+pub fn give_load(client: TestClient, run: Str, load: Str) {
+  expect client.post("{run}/load", load).status() == 202
+}
+
+// Starts a run and posts its load, which may still be playing. Returns the run's path.
+pub fn loaded_run(client: TestClient, network: Str = "north", load: Str = rush_hour) -> Text {
+  run = new_run(client, network)
+  give_load(client, run, load)
+  run
+}
+
+// Like `loaded_run`, but waits until the load has been played.
+pub fn played_run(client: TestClient, network: Str = "north", load: Str = rush_hour) -> Text {
+  run = loaded_run(client, network, load)
+  await_finish(client, run)
+  run
+}
+
 pub fn await_finish(client: TestClient, run: Str) {
   expect scenarios.becomes_true(5m, () => client.get(run).text_at("run.status") == "finished")
 }
@@ -119,7 +145,7 @@ pub fn await_sizings(client: TestClient, run: Str) -> Reply {
 }
 
 pub fn replayed(client: TestClient, run: Str, changes: Str) -> Text {
-  replay = "/runs/{client.post("{run}/replays", changes).text_at("run.id")}"
+  replay = path_of(client.post("{run}/replays", changes))
   await_finish(client, replay)
   replay
 }
@@ -137,12 +163,9 @@ pub const town_load: Str = `{"seed":7,"warm_up_hours":1,"demands":[`
   + `{"destination":"hull","calls_per_hour":[20,30],"mean_hold_seconds":180}]}`
 
 // Defines "town", and returns the path of a run on it that has played `town_load`.
-pub fn played_town(client: TestClient) -> Text {
-  expect client.put("/networks/town", town).status() == 204
-  run = new_run(client, "town")
-  expect client.post("{run}/load", town_load).status() == 202
-  await_finish(client, run)
-  run
+pub fn played_town(client: TestClient, network: Str = town) -> Text {
+  define(client, "town", network)
+  played_run(client, "town", town_load)
 }
 
 // More direct circuits can send the tandem's calls at other times, so Leeds may lose more.
@@ -154,13 +177,10 @@ const pair: Str = `{"groups":[`
 
 // Defines "pair", and returns the path of a run on it that has played an hour from this seed.
 pub fn played_pair(client: TestClient, seed: Int) -> Text {
-  expect client.put("/networks/pair", pair).status() == 204
-  run = new_run(client, "pair")
+  define(client, "pair", pair)
   load = "\{\"seed\":{seed},"
     + `"warm_up_hours":1,"demands":[`
     + `{"destination":"york","calls_per_hour":[400],"mean_hold_seconds":180},`
     + `{"destination":"leeds","calls_per_hour":[450],"mean_hold_seconds":180}]}`
-  expect client.post("{run}/load", load).status() == 202
-  await_finish(client, run)
-  run
+  played_run(client, "pair", load)
 }

@@ -1,7 +1,7 @@
 import server/scenarios { TestClient, kill, set_disk_fault, start, stored_rows, wait }
 import ./scenes {
-  await_finish, await_sizings, calls_to, destinations_of, hours_of, new_run, planner, played_pair,
-  played_town, town, town_load, with_server,
+  await_finish, await_sizings, calls_to, define, destinations_of, give_load, hours_of, loaded_run,
+  new_run, planner, played_pair, played_town, town, town_load, with_server,
 }
 
 with scenarios
@@ -79,9 +79,8 @@ test "blocking may equal the target, and where several sizes would do, the same 
 test "a destination with no calls meets any target, at the smallest size" {
   with_server(() => {
     ann = planner("ann")
-    expect ann.put("/networks/town", town).status() == 204
-    run = new_run(ann, "town")
-    expect ann.post("{run}/load", town_load.replace("[20,30]", "[20,0]")).status() == 202
+    define(ann, "town", town)
+    run = loaded_run(ann, "town", town_load.replace("[20,30]", "[20,0]"))
     ask(ann, run, "tandem", `"target":0,"hours":[1],"destinations":["hull"]`)
     expect answers(ann, run) == ["found 3: nobody"]
   })
@@ -96,9 +95,8 @@ test "the largest size is what the other groups leave of the 100,000 circuits" {
     ] {
       spare_group = "\{\"name\":\"spare\",\"circuits\":{spare},\"reserved\":0},"
       crowded = town.replace(`"groups":[`, `"groups":[` + spare_group)
-      expect ann.put("/networks/crowded", crowded).status() == 204
-      run = new_run(ann, "crowded")
-      expect ann.post("{run}/load", town_load).status() == 202
+      define(ann, "crowded", crowded)
+      run = loaded_run(ann, "crowded", town_load)
       ask(ann, run, "tandem", `"target":0.01,` + leeds_and_york)
       expect answers(ann, run) == [answer]
     }
@@ -168,16 +166,16 @@ test "deleting a run or its planner stops its searches, and the next one still e
 test "a run can be sized while it's playing, and no load waits for a search" {
   with_server(() => {
     ann = planner("ann")
-    expect ann.put("/networks/town", town).status() == 204
+    define(ann, "town", town)
     (first, second) = (new_run(ann, "town"), new_run(ann, "town"))
     quiet_after = town_load.replace(`],"mean`, `,0,0,0,0,0,0],"mean`)
     set_disk_fault(:slow(1s))
-    expect ann.post("{first}/load", quiet_after).status() == 202
+    give_load(ann, first, quiet_after)
     ask(ann, first, "direct", `"target":0.02`)
     expect ann.get(first).text_at("run.status") == "playing"
     for _ in 0..3 { ask(ann, first, "direct", `"target":0.02`) }
 
-    expect ann.post("{second}/load", town_load).status() == 202
+    give_load(ann, second, town_load)
     await_finish(ann, second)
     expect ann.get("{first}/sizings").text_at("sizings.0.status") == "searching"
     set_disk_fault(:ok)
