@@ -1,7 +1,8 @@
 import tasks
 import server/scenarios { Reply, TestClient, power_loss, start }
 import ./scenes {
-  arrival_of, busy, new_run, planner, new_run_on_one, north, post_events, release_of, with_server,
+  arrival_of, busy, give_load, new_run, new_run_on_one, north, planner, post_events, release_of,
+  rush_hour, with_server,
 }
 
 with scenarios
@@ -110,6 +111,16 @@ test "the largest batch gets one answer for each event, in order" {
     expect json.decode<Answers>(reply.body).results.map(answer => answer.call) == calls
     expect outcomes(reply)
       == List<Text>.filled_by(1_000, i => if i < 200 { "carried g" } else { "blocked -" })
+  })
+}
+
+test "a batch that's empty or too long is refused, and the run can still take a load" {
+  with_server(() => {
+    ann = planner("ann")
+    run = new_run(ann)
+    refused = post_events(ann, run, List.filled_by(each(0, 1_001), i => arrival_of("{i}", "york")))
+    expect refused.status() == 400 and refused.text_at("field") == "events"
+    give_load(ann, run, rush_hour)
   })
 }
 

@@ -1,4 +1,5 @@
-import server/scenarios
+import csv
+import server/scenarios { Reply }
 import ./run { hour_ms }
 import ./scenes {
   arrival_of, define, destinations_of, hours_of, new_run, north, planner, played_town, post_events,
@@ -134,5 +135,47 @@ test "a destination's name can't run as a spreadsheet's formula" {
     run = new_run(ann)
     _ = post_events(ann, run, [arrival_of("a", "=1+1")])
     expect destinations_of(ann, run)[1] == "0,'=1+1,1,1,0,0,0.000000"
+  })
+}
+
+// ## Both downloads
+
+// Returns the rows after the header as a CSV reader gives them, with a bar between cells.
+fn rows_in(download: Reply) -> List<Text> {
+  rows = csv.rows(download.body.trim_prefix("\u{feff}"), ',') catch e { panic("{e}") }
+  rows[1..].map(cells => cells.join("|"))
+}
+
+test "odd names are marked or quoted in both downloads, which are named for their run" {
+  with_server(() => {
+    ann = planner("ann")
+    odd = `{"groups":[{"name":"007","circuits":1,"reserved":0},`
+      + `{"name":"a,\"b\"","circuits":1,"reserved":0}],"destinations":[`
+      + `{"name":"MAR12","first_choice":"007","alternates":["a,\"b\""]},`
+      + `{"name":"0113","first_choice":"007"}]}`
+    define(ann, "odd", odd)
+    run = new_run(ann, "odd")
+    calls = [("a", "MAR12"), ("b", "MAR12"), ("c", "0113")]
+    events = calls.map(((call, destination)) => arrival_of(call, destination, hour_ms))
+    expect post_events(ann, run, events).status() == 200
+
+    (by_group, by_destination) = (ann.get("{run}/hours.csv"), ann.get("{run}/destinations.csv"))
+    expect rows_in(by_group) == [
+      "0|'007|1|0|0|0|0|0|0|0|",
+      `0|a,"b"|1|0|0|0|0|0|0|0|`,
+      "1|'007|1|0|3|1|0|0|1|1|0.333333",
+      `1|a,"b"|1|0|0|0|1|1|1|0|`,
+    ]
+
+    expect rows_in(by_destination) == [
+      "0|MAR12|0|0|0|0|",
+      "0|'0113|0|0|0|0|",
+      "1|MAR12|2|1|1|0|0.000000",
+      "1|'0113|1|0|0|1|1.000000",
+    ]
+
+    id = ann.get(run).text_at("run.id")
+    expect by_group.header("content-disposition").contains("\"run-{id}.csv\"")
+    expect by_destination.header("content-disposition").contains("\"run-{id}-destinations.csv\"")
   })
 }

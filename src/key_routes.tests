@@ -275,3 +275,35 @@ test "a multipart form makes no key if a field's name can't be read" {
     expect ann.get("/keys").int_at("keys.size") == 0
   })
 }
+
+test "a `for` that's repeated or empty makes no key" {
+  with_server(() => {
+    ann = planner("ann")
+    for purposes in ["for=board&for=generator", "for="] {
+      refused = ann.post("/keys", "label=lab&password=ann+password&{purposes}", :form)
+      expect refused.status() == 400 and refused.text_at("field") == "for"
+    }
+
+    unreadable = make_key(ann, `"board","for":"generator"`)
+    expect unreadable.status() == 400 and not unreadable.body.contains(`"field"`)
+    expect ann.get("/keys").int_at("keys.size") == 0
+  })
+}
+
+test "JSON that's sent as a form is still read as JSON" {
+  with_server(() => {
+    ann = planner("ann")
+    fields = `{"label":"lab","password":"ann password","for":`
+    made = ann.post("/keys", fields + `"board"}`, :form)
+    expect made.status() == 201 and made.text_at("for") == "board"
+    refused = ann.post("/keys", fields + "null}", :form)
+    expect refused.status() == 400 and refused.text_at("field") == "for"
+  })
+}
+
+test "an unknown field is named ahead of a wrong password" {
+  with_server(() => {
+    refused = planner("ann").post("/keys", `{"label":"lab","password":"wrong","purpose":"board"}`)
+    expect refused.status() == 400 and refused.text_at("field") == "purpose"
+  })
+}

@@ -36,3 +36,22 @@ test "a bad network is refused with the field at fault, and the old one stays" {
     expect ann.get("/networks/north").body == north
   })
 }
+
+test "a planner who has 100 networks can replace one, but has to delete one to add another" {
+  with_server(() => {
+    ann = planner("ann")
+    for i in 1..100 { scenes.define(ann, "{i}", north) }
+    expect ann.put("/networks/new", north).status() == 409
+    expect ann.put("/networks/1", north.replace("york", "hull")).status() == 204
+    expect ann.delete("/networks/2").status() == 204
+    expect ann.put("/networks/new", north).status() == 204
+  })
+}
+
+test "a network whose name is too long isn't found" {
+  with_server(() => {
+    (ann, path) = (planner("ann"), "/networks/{"x".repeat(65)}")
+    replies = [ann.put(path, north), ann.get(path), ann.delete(path)]
+    expect replies.map(reply => reply.status()) == [404, 404, 404]
+  })
+}

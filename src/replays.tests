@@ -1,6 +1,7 @@
-import server/scenarios { TestClient }
+import server/scenarios { TestClient, wait }
 import ./scenes {
-  calls_to, hours_of, new_run, planner, played_pair, played_run, played_town, replayed, with_server,
+  calls_to, destinations_of, hours_of, new_run, planner, played_pair, played_run, played_town,
+  replayed, with_server,
 }
 
 with scenarios
@@ -18,6 +19,23 @@ test "a replay with no changes has the same figures, even once the network is go
     replay = replayed(ann, run, "\{}")
     expect hours_of(ann, replay) == hours_of(ann, run)
     expect "/runs/{ann.get(replay).text_at("run.replay_of")}" == run
+  })
+}
+
+test "a replay outlasts its original, and can be replayed in turn" {
+  with_server(() => {
+    ann = planner("ann")
+    original = played_pair(ann, 143)
+    replay = replayed(ann, original, `{"circuits":{"direct":22}}`)
+    figures: List<Text> = ["0,york,367,355,9,3,0.008174", "0,leeds,458,450,0,8,0.017467"]
+    expect destinations_of(ann, replay)[1..] == figures
+
+    expect ann.delete(original).status() == 204
+    wait(1m)
+    expect destinations_of(ann, replay)[1..] == figures
+    expect "/runs/{ann.get(replay).text_at("run.replay_of")}" == original
+    expect destinations_of(ann, replayed(ann, replay, `{"circuits":{"direct":26}}`))[1..]
+      == ["0,york,367,366,1,0,0.000000", "0,leeds,458,450,0,8,0.017467"]
   })
 }
 
@@ -112,6 +130,30 @@ test "too many circuits are named ahead of a bad reservation" {
     }
 
     expect ann.get("/runs").int_at("runs.size") == 1
+  })
+}
+
+test "a reservation that's out of range is named ahead of an unknown group or too small a one" {
+  with_server(() => {
+    ann = planner("ann")
+    run = played_pair(ann, 143)
+    for (changes, field) in [
+      (`{"reserved":{"ring":-1}}`, "reserved.ring"),
+      (`{"reserved":{"ring":1}}`, "reserved"),
+      (`{"reserved":{"ring":1,"tandem":-1}}`, "reserved.tandem"),
+      (`{"reserved":{"direct":27,"tandem":-1}}`, "reserved.tandem"),
+    ] {
+      refused = ann.post("{run}/replays", changes)
+      expect refused.status() == 400 and refused.text_at("field") == field
+    }
+  })
+}
+
+test "a run with no load is refused ahead of a replay's bad changes" {
+  with_server(() => {
+    ann = planner("ann")
+    refused = ann.post("{new_run(ann)}/replays", `{"circuits":{"ring":-1}}`)
+    expect refused.status() == 409 and refused.text_at("error") == "no_load"
   })
 }
 

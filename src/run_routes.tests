@@ -65,6 +65,17 @@ test "a deleted run's calls are swept away, even after a crash or once its plann
   })
 }
 
+test "a deletion that's repeated with its idempotency key gets the same answer" {
+  with_server(() => {
+    ann = planner("ann")
+    run = new_run(ann)
+    statuses = ["first", "first", "second"].map(
+      key => ann.with_header("idempotency-key", key).delete(run).status()
+    )
+    expect statuses == [204, 204, 404]
+  })
+}
+
 // The library is stricter with a planner who has used 1,000 idempotency keys.
 test "with memory full, every deletion works, even with an idempotency key" {
   set_time_limit(2m)

@@ -66,6 +66,17 @@ test "a question that doesn't fit its run is refused, and leaves no sizing" {
   })
 }
 
+test "a run with no load is refused ahead of an unknown group, but not of a bad target" {
+  with_server(() => {
+    ann = planner("ann")
+    run = new_run(ann)
+    unknown = ann.post("{run}/sizings", `{"group":"ring","target":0.01}`)
+    expect unknown.status() == 409 and unknown.text_at("error") == "no_load"
+    too_high = ann.post("{run}/sizings", `{"group":"direct","target":1}`)
+    expect too_high.status() == 400 and too_high.text_at("field") == "target"
+  })
+}
+
 test "sizings and figures by destination are for the run's planner alone, and take no key" {
   with_server(() => {
     ann = planner("ann")

@@ -1,7 +1,7 @@
 import server/scenarios { TestClient, kill, set_disk_fault, start, stored_rows, wait }
 import ./scenes {
   await_finish, await_sizings, calls_to, define, destinations_of, give_load, hours_of, loaded_run,
-  new_run, planner, played_pair, played_town, town, town_load, with_server,
+  new_run, planner, played_pair, played_town, replayed, town, town_load, with_server,
 }
 
 with scenarios
@@ -122,6 +122,35 @@ test "a run that meets the target isn't told to add circuits" {
     ask(ann, run, "direct", `"target":0.02`)
     ask(ann, run, "tandem", `"target":0.01`)
     expect answers(ann, run) == ["found 26: leeds 472 9", "found 32: york 381 3"]
+  })
+}
+
+test "a replay is sized from its own circuits, and not from its original's" {
+  with_server(() => {
+    ann = planner("ann")
+    original = played_pair(ann, 143)
+    for (changes, answer) in [
+      (`{"circuits":{"direct":22}}`, "found 22: leeds 458 8"),
+      (`{"circuits":{"direct":21}}`, "unreachable null: leeds 458 10"),
+    ] {
+      replay = replayed(ann, original, changes)
+      ask(ann, replay, "direct", `"target":0.02`)
+      expect answers(ann, replay) == [answer]
+    }
+  })
+}
+
+test "a planner who has 100 runs can size one, but has to delete one to replay it" {
+  with_server(() => {
+    ann = planner("ann")
+    run = played_pair(ann, 143)
+    others = List.filled_by(99, _ => new_run(ann))
+    expect ann.post("{run}/replays", "\{}").status() == 409
+    ask(ann, run, "direct", `"target":0.02`)
+    expect answers(ann, run) == ["found 22: leeds 458 8"]
+
+    expect ann.delete(others[0]).status() == 204
+    expect ann.post("{run}/replays", "\{}").status() == 201
   })
 }
 
