@@ -1,10 +1,8 @@
-// Signing up, logging in and leaving.
-import server/account
+// Signing up, and logging in and out.
 import server/http { Anyone, NoLimit, Request, Response, SignedIn }
 import server/members
 import server/verbs { Verbs }
-import ./deletion
-import ./state { database, State }
+import ./state { database }
 
 pub fn add_routes(edit router: http.Router<Text>) {
   router.write("POST /logout", log_out)
@@ -13,11 +11,6 @@ pub fn add_routes(edit router: http.Router<Text>) {
   router.with(members.slow, group => {
     group.write("POST /join", join)
     group.write("POST /login", log_in)
-    group.write("DELETE /me", leave)
-  })
-
-  database.background(edit router, operator => {
-    members.clean_up_removed(operator, database, State.remove_planner)
   })
 }
 
@@ -32,16 +25,4 @@ fn log_in(_: Anyone<NoLimit>, request: Request) -> Response {
 
 fn log_out(caller: SignedIn<Text>, request: Request) -> Response {
   members.log_out(request, caller, database)
-}
-
-// Ten minutes after logging in, a member has to send their password to do this.
-fn leave(caller: SignedIn<Text>, request: Request) -> Response {
-  password = account.password_if_sent(request)
-  deletion.retry_while_full(() => {
-    members.confirm_caller(request, caller, password, database, grace: 600s)
-  })
-
-  deletion.write(request, caller, (_, tx) => {
-    members.remove_account(edit tx, caller.id, members.as_self(), database)
-  })
 }

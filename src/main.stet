@@ -13,6 +13,7 @@ import server/saved_state
 import ./access
 import ./accounts
 import ./board
+import ./deletion
 import ./errors
 import ./events
 import ./figures
@@ -46,6 +47,7 @@ fn add_routes(edit router: http.Router<Text>) {
   sizing_routes.add_routes(edit router)
   figures.add_routes(edit router)
   board.add_routes(edit router)
+  deletion.add_routes(edit router)
   router.health("/healthz", () => true)
 }
 

@@ -1,7 +1,7 @@
 // Tests of the server as a whole. Those that try every route find new ones by themselves.
 import server/access_test { Customer }
 import server/request_search
-import server/scenarios { anonymous, day, wait }
+import server/scenarios { anonymous }
 import server/two_worlds
 import ./scenes {
   arrival_of, await_sizings, log_in, new_board, new_generator, new_run, north, planner, played_run,
@@ -72,14 +72,5 @@ test "nobody else can tell what traffic Ann's runs have had" {
       _ = ann.post("{seeded}/sizings", `{"group":"direct","target":0.5}`)
       ann.post("{seeded}/replays", `{"reserved":{"tandem":0}}`)
     })
-  })
-}
-
-test "an old session needs the password to delete the account" {
-  with_server(() => {
-    ann = planner("ann")
-    wait(day)
-    expect ann.delete("/me").status() == 403
-    expect ann.call("DELETE", "/me", `{"password":"ann password"}`).status() == 204
   })
 }

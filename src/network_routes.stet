@@ -1,11 +1,9 @@
-// The routes that define a planner's networks.
-import error
+// The routes that define and show a planner's networks.
 import json { Json }
 import server/http { Request, Response, SignedIn }
 import server/private_rows { Private }
 import server/verbs { Verbs }
 import ./access { Viewer }
-import ./deletion
 import ./network { Name, Network }
 import ./state { State, database }
 
@@ -17,7 +15,6 @@ pub fn add_routes(edit router: http.Router<Text>) {
 
   router.read("GET /networks", list)
   router.read("GET /networks/:name", show)
-  router.write("DELETE /networks/:name", delete)
 }
 
 fn define(caller: SignedIn<Text>, request: Request, name: Name, network: Network) -> Response {
@@ -44,12 +41,4 @@ fn show(caller: SignedIn<Text>, request: Request, name: Name) -> Network {
 
 pub fn named(state: State, viewer: Viewer, name: Str) -> Network {
   viewer.open(state.networks.get(viewer.key(name)))
-}
-
-fn delete(caller: SignedIn<Text>, request: Request, name: Name) -> Response {
-  deletion.write(request, caller, (state, tx) => {
-    key = access.writer_for(tx).key(name)
-    if not state.networks.has(key) { fail error.not_found() }
-    state.networks.remove(key)
-  })
 }

@@ -1,12 +1,9 @@
-// The routes that start, show and delete runs.
-import error
+// The routes that start and show runs.
 import json { Json }
 import server/http { Created, Reply, Request, Response, SignedIn }
-import server/jobs
 import server/private_rows { Private }
 import server/verbs { Verbs }
 import ./access { Viewer, planner_or_board }
-import ./deletion
 import ./network { Name }
 import ./run { Run, RunView, Summary }
 import ./state { State, database }
@@ -14,22 +11,9 @@ import ./switch { Switch }
 
 pub fn add_routes(edit router: http.Router<Text>) {
   router.write("POST /runs", create)
-  router.write("DELETE /runs/:id", delete)
   router.with(http.Options { caller_kinds: planner_or_board }, group => {
     group.read("GET /runs", list)
     group.read("GET /runs/:id", show)
-  })
-
-  database.background(edit router, operator => {
-    jobs.when_due(
-      database,
-      state => state.discarded.times(it => it.next_sweep),
-      (state, tx, key) => {
-        tx.act_for(operator, key.0)
-        tx.allow_when_full()
-        state.sweep(key)
-      },
-    )
   })
 }
 
@@ -84,12 +68,4 @@ fn show(caller: SignedIn<Text>, request: Request, id: Str) -> RunView {
 
 pub fn view_of(state: State, viewer: Viewer, id: Str) -> RunView {
   viewer.open(state.runs.get(viewer.key(id))).view(id)
-}
-
-fn delete(caller: SignedIn<Text>, request: Request, id: Str) -> Response {
-  deletion.write(request, caller, (state, tx) => {
-    key = access.writer_for(tx).key(id)
-    if not state.runs.has(key) { fail error.not_found() }
-    state.remove_run(key, tx.now)
-  })
 }

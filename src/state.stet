@@ -1,5 +1,4 @@
 // The stored data, and the rules that every change to it has to follow.
-import server/api_keys
 import server/private_rows { Private }
 import server/saved_state { Tx }
 import server/store
@@ -32,7 +31,7 @@ pub CallIndexes is store.Indexes<CallKey, Call> {
   fn add_keys(edit self, key: CallKey, call: Call) { @carrier.add((key.0, key.1, call.group)) }
 }
 
-// A deleted run that still has calls or hours to remove.
+// A deleted run that still has calls or hours for deletion.stet to sweep away.
 pub data Discarded { next_sweep: Moment }
 
 pub data DiscardedIndexes { next_sweep: store.Due }
@@ -76,60 +75,6 @@ pub fn State.save_run(edit self, viewer: Viewer, id: Str, run: Run, tallies: Lis
   if run.counts_destinations {
     @tallies.put((planner, id, run.hour()), Private(planner, tallies))
   }
-}
-
-// A full server only has room for a small change, so a run's calls and hours are left to `sweep`.
-pub fn State.remove_run(edit self, key: RunKey, now: Moment) {
-  // A new table has to be listed here.
-  State {
-    networks: _,
-    runs: _,
-    routes: _,
-    loads: _,
-    calls: _,
-    discarded: _,
-    totals: _,
-    tallies: _,
-    sizings: _,
-  } = self
-
-  @runs.remove(key)
-  @routes.remove(key)
-  @loads.remove(key)
-  _ = @sizings.remove_range(:under(key))
-  if not @is_swept(key) { @discarded.put(key, Discarded { next_sweep: now }) }
-}
-
-// Removes the next batch of a discarded run's calls and hours.
-pub fn State.sweep(edit self, key: RunKey) {
-  if @runs.has(key) { panic("a run's id isn't used again") }
-
-  _ = @calls.remove_range(:under(key), limit: 200)
-  _ = @totals.remove_range(:under(key), limit: 25)
-  _ = @tallies.remove_range(:under(key), limit: 25)
-  if @is_swept(key) {
-    @discarded.remove(key)
-  } else {
-    _ = @discarded.update(key, run => { run.next_sweep += 1ms })
-  }
-}
-
-fn State.is_swept(self, key: RunKey) -> Bool {
-  @calls.count_under(key) == 0 and @totals.count_under(key) == 0
-}
-
-// Deletes some of a removed planner's rows, and returns whether there may be more. The library
-// calls it as that planner.
-pub fn State.remove_planner(edit self, edit tx: Tx, _planner: Str) -> Bool {
-  tx.allow_when_full()
-  if @runs.all().under(tx.user_id).limit(1).keys() is [key] {
-    @remove_run(key, tx.now)
-    return true
-  }
-
-  _ = @networks.remove_range(:under(tx.user_id))
-  api_keys.revoke_team_keys(edit tx, copy tx.user_id)  // their boards' keys
-  false
 }
 
 pub State is saved_state.Stored {
@@ -335,7 +280,8 @@ fn State.hours_add_up(self, viewer: Viewer, id: Str) -> Bool {
   }
 }
 
-// A run has tallies for all of its stored hours, or for none.
+// A run has tallies for all of its stored hours if it counts destinations, and otherwise for none.
+// While a deleted run is being swept, nothing says which kind it was, so either is allowed.
 fn State.has_each_hours_tallies(self, viewer: Viewer, id: Str) -> Bool {
   key = viewer.key(id)
   (tallied, stored) = (@tallies.count_under(key), @totals.count_under(key))

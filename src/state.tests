@@ -1,5 +1,6 @@
 // These tests break each rule in `State.rules` on purpose. The routes never do, so nothing else
 // would notice if a rule were weakened or removed.
+import ./deletion
 import ./load { Demand }
 import ./network { Destination, Group }
 import ./run { Progress, hour_ms }
@@ -77,7 +78,7 @@ test "a planner can change only their own networks" {
 }
 
 test "a planner can change only their own runs" {
-  expect is_allowed("ann", state => state.remove_run(("ann", "run"), Moment.epoch()))
+  expect is_allowed("ann", state => deletion.remove_run(edit state, ("ann", "run"), Moment.epoch()))
   expect not is_allowed("bo", state => state.runs.remove(("ann", "run")))
   expect not is_allowed("bo", state => state.routes.remove(("ann", "run")))
   expect not is_allowed("bo", state => state.calls.remove(("ann", "run", "first")))
@@ -101,7 +102,7 @@ test "a run keeps its routes and its load" {
   seeded: RunKey = ("ann", "seeded")
   no_routes = Private("ann", Map<Text, Route>())
   rule = "a run keeps its routes and its load"
-  expect is_allowed("ann", state => state.remove_run(seeded, Moment.epoch()))
+  expect is_allowed("ann", state => deletion.remove_run(edit state, seeded, Moment.epoch()))
   expect broken_by(anns_state(), "ann", state => state.routes.put(seeded, no_routes)) == rule
   expect broken_by(anns_state(), "ann", state => state.routes.remove(seeded)) == rule
   expect broken_by(anns_state(), "ann", state => state.loads.remove(seeded)) == rule
@@ -170,7 +171,11 @@ test "an hour that's over never changes" {
   moved = Private("ann", tallies_of(run_with(1)).reversed())
   expect broken_by(played, "ann", state => state.tallies.put(("ann", id, hour), moved)) == rule
   expect broken_by(played, "ann", state => state.tallies.remove(("ann", id, 0))) == rule
-  expect broken_by(played, "ann", state => state.remove_run(("ann", id), Moment.epoch())) is none
+  expect broken_by(
+    played,
+    "ann",
+    state => deletion.remove_run(edit state, ("ann", id), Moment.epoch()),
+  ) is none
 
   // Nor can it be opened again.
   rewound = Private("ann", run_with(1))
@@ -253,15 +258,15 @@ test "a deleted run's hours stay only while they're being swept, a batch at a ti
   }
 
   expect broken_by(before, "ann", state => {
-    state.remove_run(run, Moment.epoch())
+    deletion.remove_run(edit state, run, Moment.epoch())
     state.calls.remove(("ann", "run", "first"))
     state.discarded.remove(run)
   }) == "a run's hours add up to its totals"
 
-  before.remove_run(run, Moment.epoch())
+  deletion.remove_run(edit before, run, Moment.epoch())
   for left in [35, 10, 0] {
-    expect broken_by(before, "ann", state => state.sweep(run)) is none
-    before.sweep(run)
+    expect broken_by(before, "ann", state => deletion.sweep(edit state, run)) is none
+    deletion.sweep(edit before, run)
     expect before.totals.size() == left and before.tallies.size() == left
   }
 
@@ -275,8 +280,8 @@ test "a removed planner's rows are deleted, and nobody else's are" {
     for id in ["a", "b"] { add_run(edit state, planner, id) }
   }
 
-  while state.remove_planner(edit tx, "ann") {}
-  for key in state.discarded.all().keys() { state.sweep(key) }
+  while deletion.remove_planner(edit state, edit tx, "ann") {}
+  for key in state.discarded.all().keys() { deletion.sweep(edit state, key) }
   expect state.networks.all().keys() == [("bo", "0")]
   expect state.runs.all().keys() == [("bo", "a"), ("bo", "b")]
   expect state.routes.all().keys() == [("bo", "a"), ("bo", "b")]
