@@ -216,7 +216,7 @@ result.
 
 Of every change to the stored data, by any route or job:
 - No change for one planner touches another's networks, runs or sizings.
-- A change that saves a sizing changes no run.
+- A change that saves a sizing changes no run, and a deletion adds no sizing.
 - A run gets at most one load, and only while it has no figures. It keeps its routes and its load
   until it's deleted.
 - Once an hour is over, its stored figures never change, by group or by destination.
@@ -235,8 +235,8 @@ A change is refused unless:
 - A run's stored counts only rise from hour to hour, and end at its totals, in its clock's hour.
 - Each hour's destinations have as many calls in all as its groups do, of each kind: first choice,
   overflow and blocked.
-- The planner has at most 100 networks and 100 runs, and a run at most 100 sizings. That last one isn't
-  checked in a deletion.
+- The planner has at most 100 networks and 100 runs, and a run at most 100 sizings. A deletion is
+  proved to keep that last limit instead.
 
 ### Only tested
 

@@ -34,6 +34,9 @@ pub State is saved_state.Stored {
       proved require after.spares_others_large_rows(before, planner)
       proved require after.keeps_routes_and_loads(before)
       proved require after.sizings_change_no_run(before)
+
+      // So a deletion can't take a run past its 100 sizings.
+      proved require if is_deletion { after.adds_no_sizing(before) }
     }
 
     viewer = access.writer_for(tx)
@@ -255,6 +258,12 @@ spec fn State.keeps_routes_and_loads(self, before: State) -> Bool {
         or (before.loads.row(key) is none and before.totals.count_in(:under(key)) == 0)
         or (@loads.row(key) is none and @runs.row(key) is none)
     }
+}
+
+spec fn State.adds_no_sizing(self, before: State) -> Bool {
+  every key: SizingKey {
+    @sizings.row(key) is none or before.sizings.row(key) is not none
+  }
 }
 
 spec fn State.sizings_change_no_run(self, before: State) -> Bool {

@@ -225,11 +225,11 @@ test "an hour's figures by destination add up to those by group" {
   expect broken_by(anns_state(), "ann", state => state.runs.put(("ann", "run"), uncounted)) == rule
 }
 
-fn add_sizing(edit state: State) {
+fn add_sizing(edit state: State, id: Str = "sizing") {
   target = Target.of("0.01") else panic("it's valid")
   question = Question { group: "direct", target, hours: none, destinations: none }
   sizing = Sizing { question, search: Search(0, 9) }
-  state.sizings.put(("ann", "seeded", "sizing"), Private("ann", sizing))
+  state.sizings.put(("ann", "seeded", id), Private("ann", sizing))
 }
 
 test "a sizing is its planner's, and changes no run" {
@@ -240,6 +240,12 @@ test "a sizing is its planner's, and changes no run" {
     add_sizing(edit state)
     play_hour(edit state, 0, 1)
   }) == "a sizing changes no run"
+}
+
+test "a run has at most 100 sizings" {
+  expect is_allowed("ann", state => for i in 0..100 { add_sizing(edit state, "{i}") })
+  expect broken_by(anns_state(), "ann", state => for i in 0..101 { add_sizing(edit state, "{i}") })
+    == "This run already has 100 sizings. Size a replay of it."
 }
 
 test "a planner has at most 100 networks" {
