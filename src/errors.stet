@@ -1,9 +1,16 @@
-// The response to a failure. It's the library's, with the `field` that some of its 400s leave out.
+// Errors that name the field at fault.
 import error
 import json
 import server/http { Request, Response }
 
-// `error.with_field` would put the field in the message too, and clients rely on these messages.
+// Returns a 400 about one field of a request.
+pub fn invalid(field: Str, take reason: error.Sentence) -> error.Error {
+  error.with_field(error.bad_request(reason), field)
+}
+
+// The response to any failure. It's the library's, with the `field` that some of its 400s leave
+// out. `error.with_field` would put the field in the message too, and clients rely on these
+// messages.
 pub fn respond(request: Request, failure: error.Error) -> Response {
   usual = http.coded_errors(request, failure)
   field = unnamed_field(failure) else return usual

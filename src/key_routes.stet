@@ -13,7 +13,7 @@ import server/api_keys
 import server/http { Request, Response, SignedIn }
 import server/members
 import server/verbs { Verbs }
-import ./network { invalid }
+import ./errors { invalid }
 import ./state { database }
 
 pub fn add_routes(edit router: http.Router<Text>) {

@@ -2,7 +2,8 @@
 // so a reservation can't change which calls a seed offers.
 import json { Json }
 import random
-import ./network { Name, invalid }
+import ./errors { invalid }
+import ./network { Name }
 import ./run { hour_ms, max_hours }
 
 const max_calls_per_hour = 1_000_000

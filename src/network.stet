@@ -1,6 +1,7 @@
 // A network as a planner defines it: trunk groups, and the groups that serve each destination.
 import error
 import json { Json }
+import ./errors { invalid }
 
 pub const max_circuits = 100_000
 
@@ -90,10 +91,6 @@ fn Network.known_position(self, group_name: Str) -> Size {
 
 fn Network.position_of(self, group_name: Str) -> Size? {
   @groups.find_where(group => group.name == group_name)
-}
-
-pub fn invalid(field: Str, take reason: error.Sentence) -> error.Error {
-  error.with_field(error.bad_request(reason), field)
 }
 
 // ## The terms of the claims

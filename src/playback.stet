@@ -11,8 +11,9 @@ import server/rules
 import server/saved_state { Operator, Tx }
 import server/verbs { Verbs }
 import ./access { Viewer, planner_or_generator }
+import ./errors { invalid }
 import ./load { Load }
-import ./network { Route, invalid }
+import ./network { Route }
 import ./run { Run, has_traffic }
 import ./simulation { Routing, Simulation, goes_to }
 import ./state { State, database }

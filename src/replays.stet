@@ -6,7 +6,8 @@ import server/private_rows { Private }
 import server/saved_state { Tx }
 import server/verbs { Verbs }
 import ./access { Viewer }
-import ./network { Circuits, Group, invalid, max_circuits }
+import ./errors { invalid }
+import ./network { Circuits, Group, max_circuits }
 import ./playback
 import ./run { Run }
 import ./state { State, database }

@@ -1,6 +1,7 @@
 // A sizing: a planner's question about one group of a seeded run, and the search for its answer.
 import json { Json }
-import ./network { Circuits, Group, Name, invalid, max_circuits }
+import ./errors { invalid }
+import ./network { Circuits, Group, Name, max_circuits }
 import ./search { Search, Trial }
 import ./tally { Tally }
 import ./target { Blocking, Target, is_at_most, worst_of }

@@ -5,7 +5,8 @@ import server/http { Accepted, Reply, Request, Response, SignedIn }
 import server/private_rows { Private }
 import server/verbs { Verbs }
 import ./access { Viewer }
-import ./network { Name, invalid }
+import ./errors { invalid }
+import ./network { Name }
 import ./sizing { Question, Sizing, SizingView }
 import ./state { State, database }
 import ./target { Target }
