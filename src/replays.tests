@@ -1,3 +1,4 @@
+import json
 import server/scenarios { TestClient, wait }
 import ./scenes {
   calls_to, destinations_of, hours_of, new_run, planner, played_pair, played_run, played_town,

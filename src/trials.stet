@@ -7,9 +7,9 @@ import server/jobs
 import server/private_rows { Private }
 import server/saved_state { Operator, Tx }
 import ./access { Viewer }
+import ./group_changes { Changes }
 import ./network { Group }
 import ./playback { Inputs }
-import ./replays { Changes }
 import ./search { Search, Trial }
 import ./simulation { Simulation }
 import ./sizing { Question, Sizing }
