@@ -40,12 +40,12 @@ fn post(caller: SignedIn<Text>, request: Request, id: Str, batch: Batch) -> Resp
   claim before http.json_of<Answers>(_, sent) { answers_each(sent.results, batch.events) }
 
   database.write(request, caller, (state, tx) => {
-    results = play(edit state, access.writer_for(tx), id, batch.events)
+    results = apply_batch(edit state, access.writer_for(tx), id, batch.events)
     http.json_of(200, Answers { results })
   })
 }
 
-fn play(edit state: State, viewer: Viewer, id: Str, events: [Event]) -> List<Answer> {
+fn apply_batch(edit state: State, viewer: Viewer, id: Str, events: [Event]) -> List<Answer> {
   // Each arrival is routed by the routes that this run was started with.
   claim before arrive(_, _, _, _, given, _) {
     viewer.read((old state).routes.row(viewer.key(id))) == given

@@ -18,8 +18,8 @@ import ./errors
 import ./events
 import ./figures
 import ./key_routes
+import ./load_routes
 import ./network_routes
-import ./playback
 import ./privacy
 import ./replays
 import ./run_routes
@@ -42,7 +42,7 @@ fn add_routes(edit router: http.Router<Text>) {
   network_routes.add_routes(edit router)
   run_routes.add_routes(edit router)
   events.add_routes(edit router)
-  playback.add_routes(edit router)
+  load_routes.add_routes(edit router)
   replays.add_routes(edit router)
   sizing_routes.add_routes(edit router)
   figures.add_routes(edit router)

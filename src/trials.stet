@@ -1,7 +1,6 @@
 // Carries out sizings in the background. Each size that's tried is a saved job, so a restart loses
 // one trial at most, and a long search takes turns with the others.
 import json { Json }
-import tasks
 import server/http
 import server/jobs
 import server/private_rows { Private }
@@ -9,7 +8,7 @@ import server/saved_state { Operator, Tx }
 import ./access { Viewer }
 import ./group_changes { Changes }
 import ./network { Group }
-import ./playback { Inputs }
+import ./playing { Inputs }
 import ./search { Search, Trial }
 import ./simulation { Simulation }
 import ./sizing { Question, Sizing }
@@ -26,7 +25,7 @@ pub fn run_in_background(edit router: http.Router<Text>) {
         tx.act_for(operator, job.planner)
         if trial is some(made) { record(edit state, edit tx, job, made) }
       },
-      job_options,
+      playing.job_options(max_concurrent: 3),
     )
   })
 }
@@ -42,16 +41,6 @@ data Trials {}
 Trials is jobs.Queue {
   name = "trials"
   Value = NextTrial
-}
-
-// One planner's searches leave room for others'. A trial takes about as long as its load did.
-const job_options = jobs.Options {
-  max_concurrent: 3,
-  max_concurrent_per_owner: 2,
-  waits: [1s, 10s],
-  give_up: :not_ever,
-  try_timeout: 30m,
-  limits: tasks.Limits { cpu: :total(10m) },
 }
 
 // Saves a sizing, along with the job for its next trial if it needs one.
@@ -83,8 +72,8 @@ fn record(edit state: State, edit tx: Tx, job: NextTrial, trial: Trial) {
 // Returns none if the run has been deleted.
 fn try_next_size(viewer: Viewer, job: NextTrial) -> Trial? {
   // The trial plays the run's own load and routes, on its groups with just this one resized.
-  claim before play(played, groups, asked, _) {
-    last playback.inputs_of(_, _, job.run) returned some(inputs)
+  claim before play_trial(played, groups, asked, _) {
+    last playing.inputs_of(_, _, job.run) returned some(inputs)
       and last Search.next(_) returned :try_size(circuits)
       and identical(played, inputs)
       and is_resized(inputs.run.switch.groups(), groups, asked.group, circuits)
@@ -93,24 +82,24 @@ fn try_next_size(viewer: Viewer, job: NextTrial) -> Trial? {
   // Its verdict is for that size, and on the calls that were played.
   claim before Question.verdict(_, judged_size, _, judged) {
     last Search.next(_) returned :try_size(circuits)
-      and last play(_, _, _, _) returned some(tallies)
+      and last play_trial(_, _, _, _) returned some(tallies)
       and judged_size == circuits
       and judged == tallies
   }
 
   Sizing { question, search } = try viewer.read(database.state().sizings.get(job.key()))
-  inputs = try playback.inputs_of(database.state(), viewer, job.run)
+  inputs = try playing.inputs_of(database.state(), viewer, job.run)
   :try_size(circuits) = search.next() else return none
 
   resized = Changes { circuits: Map.of_pairs([(copy question.group, Int(circuits))]) }
   groups = resized.applied_to(inputs.run.switch.groups())
-  tallies = try play(inputs, groups, question, () => database.state().sizings.has(job.key()))
+  tallies = try play_trial(inputs, groups, question, () => database.state().sizings.has(job.key()))
   question.verdict(circuits, inputs.destinations, tallies)
 }
 
 // Plays the run's load on these groups, and returns each destination's calls in the hours that are
 // judged. Returns none if it's no longer wanted.
-fn play(
+fn play_trial(
   inputs: Inputs,
   groups: [Group],
   question: Question,
@@ -130,7 +119,7 @@ fn play(
     if not is_wanted() { return none }
 
     earlier = copy simulation.tallies
-    simulation = playback.play_hour(simulation, load, routings, hour)
+    simulation = playing.play_hour(simulation, load, routings, hour)
     if hours.has(hour - load.warm_up_hours) {
       for i, tally in simulation.tallies { judged[i].add(tally.since(earlier[i])) }
     }
