@@ -62,8 +62,7 @@ fn apply_batch(edit state: State, viewer: Viewer, id: Str, events: [Event]) -> L
     fail error.conflict("this run's traffic comes from its load", code: "run_is_seeded")
   }
 
-  // Every batch saves an hour, so this is the run's first.
-  if state.totals.count_under(viewer.key(id)) == 0 { run.counts_destinations = true }
+  if not state.has_had_traffic(viewer.key(id), run) { run.counts_destinations = true }
 
   routes = viewer.open(state.routes.get(viewer.key(id)))
   var tallies = viewer.read(state.tallies.get((viewer.planner(), id, run.hour())))

@@ -109,9 +109,7 @@ pub data DestinationHistory { names: List<Text>, hours: List<(Int, Private<List<
 
 pub fn destination_history_of(state: State, viewer: Viewer, id: Str) -> DestinationHistory {
   run = viewer.open(state.runs.get(viewer.key(id)))
-  keys = state.totals.keys_in(:under(viewer.key(id)))
-  has_had_traffic = run.load is not none or not keys.is_empty()
-  if has_had_traffic and not run.counts_destinations {
+  if state.has_had_traffic(viewer.key(id), run) and not run.counts_destinations {
     fail error.conflict(
       "this run's traffic began before destinations were counted",
       code: "no_destination_figures",
@@ -119,6 +117,7 @@ pub fn destination_history_of(state: State, viewer: Viewer, id: Str) -> Destinat
   }
 
   names = viewer.open(state.routes.get(viewer.key(id))).keys()
+  keys = state.totals.keys_in(:under(viewer.key(id)))
   DestinationHistory { names, hours: keys.map(key => (key.2, state.tallies.get(key))) }
 }
 

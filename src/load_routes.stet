@@ -26,9 +26,9 @@ fn post_load(caller: SignedIn<Text>, request: Request, id: Str, load: Load) -> R
     viewer = access.writer_for(tx)
     var run = viewer.open(state.runs.get(viewer.key(id)))
     _ = playing.routings_of(load, viewer.open(state.routes.get(viewer.key(id))))
-    run.begin_load(load.seed, load.hours(), load.warm_up_hours)
+    state.add_load(viewer.key(id), edit run, load)
     state.runs.put(viewer.key(id), Private(tx.user_id, run))
-    playback.queue(edit state, edit tx, id, load)
+    playback.queue(edit tx, id)
     Accepted(run.summary(id)).respond()
   })
 }

@@ -3,15 +3,13 @@
 import json { Json }
 import server/http
 import server/jobs
-import server/private_rows { Private }
 import server/rules
 import server/saved_state { Operator, Tx }
 import ./access
 import ./load { Load }
 import ./playing { Inputs, inputs_of, play_hour }
-import ./run { has_traffic }
 import ./simulation { Routing, Simulation, goes_to }
-import ./state { State, database }
+import ./state { database }
 import ./switch { Switch }
 import ./tally { Tally }
 
@@ -32,14 +30,9 @@ Playbacks is jobs.Queue {
   Value = Playback
 }
 
-// Saves the load that a run has begun, along with the job that plays it.
-pub fn queue(edit state: State, edit tx: Tx, id: Str, load: Load) {
+// Saves the job that plays a run's load.
+pub fn queue(edit tx: Tx, id: Str) {
   planner = copy tx.user_id
-
-  // A release at time 0 leaves no mark on the run itself, but every posted batch saves an hour.
-  if state.totals.count_under((planner, id)) > 0 { fail has_traffic() }
-
-  state.loads.insert((planner, id), Private(planner, load))
   Playbacks {}.add(edit tx, planner, Playback { planner, run: id })
 }
 

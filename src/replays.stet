@@ -55,12 +55,12 @@ fn start_replay(
 
   switch = Switch(changes.applied_to(original.switch.groups()))
   var run = Run { network: original.network, created_at: tx.now, switch, replay_of: id }
-  run.begin_load(load.seed, load.hours(), load.warm_up_hours)
 
   new_id = tx.new_id()
   routes = viewer.open(state.routes.get(viewer.key(id)))
+  state.add_load(viewer.key(new_id), edit run, load)
   state.runs.insert(viewer.key(new_id), Private(tx.user_id, run))
   state.routes.insert(viewer.key(new_id), Private(tx.user_id, routes))
-  playback.queue(edit state, edit tx, new_id, load)
+  playback.queue(edit tx, new_id)
   (new_id, run)
 }

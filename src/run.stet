@@ -56,18 +56,11 @@ pub fn Run.move_clock(edit self, to_ms: EventTime) {
 
 pub fn Run.begin_load(edit self, seed: Int, hours: Size, warm_up_hours: Size) {
   // A load starts at time 0, on a run that has had no calls and no other load.
-  claim succeeds == (old @load is none and old @switch.arrivals == 0 and old @clock_ms == 0)
-  claim if succeeds {
-    @load == Progress { seed, hours, hours_played: 0, warm_up_hours } and @counts_destinations
-  }
+  require @load is none and @switch.arrivals == 0 and @clock_ms == 0
+  claim @load == Progress { seed, hours, hours_played: 0, warm_up_hours } and @counts_destinations
 
-  if @load is not none or @switch.arrivals > 0 or @clock_ms > 0 { fail has_traffic() }
   @load = Progress { seed, hours, warm_up_hours }
   @counts_destinations = true
-}
-
-pub fn has_traffic() -> error.Error {
-  error.conflict("a load needs a run that has had no traffic", code: "run_has_traffic")
 }
 
 pub fn Run.has_played(self, hour: Size) -> Bool { @load is some(load) and hour < load.hours_played }

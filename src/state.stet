@@ -1,6 +1,7 @@
 // The stored data. state_rules.stet has the rules that every change to it has to follow.
 part state_rules
 
+import error
 import server/private_rows { Private }
 import server/saved_state { Tx }
 import server/store
@@ -68,6 +69,29 @@ pub type State {
 pub State is store.Tables
 
 pub const database = saved_state.Database<State>.new()
+
+// Returns whether the run that's stored under this key has had a load or any event. A release at
+// time 0 leaves no mark on the run itself, but every posted batch saves an hour.
+pub fn State.has_had_traffic(self, key: RunKey, run: Run) -> Bool {
+  run.load is not none or @totals.count_under(key) > 0
+}
+
+// Saves a run's load, and begins it in `run`, which the caller saves.
+pub fn State.add_load(edit self, key: RunKey, edit run: Run, load: Load) {
+  // A load is taken just when its run has had no calls, no hours and no other load.
+  claim succeeds
+    == ((old run).load is none
+      and (old run).switch.arrivals == 0
+      and (old run).clock_ms == 0
+      and (old @totals).count_in(:under(key)) == 0)
+
+  if @has_had_traffic(key, run) {
+    fail error.conflict("a load needs a run that has had no traffic", code: "run_has_traffic")
+  }
+
+  run.begin_load(load.seed, load.hours(), load.warm_up_hours)
+  @loads.insert(key, Private(key.0, load))
+}
 
 // Saves a run that has had traffic, along with its counts for the hour that its clock is in.
 pub fn State.save_run(edit self, viewer: Viewer, id: Str, run: Run, tallies: List<Tally>) {
