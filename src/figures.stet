@@ -12,7 +12,7 @@ import ./switch { Counts }
 import ./tally { Tally }
 
 pub fn add_routes(edit router: http.Router<Text>) {
-  router.read("GET /runs/:id/hours.csv", download)
+  router.read("GET /runs/:id/hours.csv", download_groups)
 
   // The largest has 744,000 rows, which take about a second.
   router.with(http.Options { slow: :finish }, group => {
@@ -20,53 +20,75 @@ pub fn add_routes(edit router: http.Router<Text>) {
   })
 }
 
-// ## By group
-
-const columns: List<Text> = [
-  "hour", "group", "circuits", "reserved",
-  "first_choice_offered", "first_choice_carried", "overflow_offered", "overflow_carried",
-  "carried", "blocked", "blocking",
-]
-
-fn download(caller: SignedIn<Text>, request: Request, id: Str) -> Response {
-  database.read(request, state => {
-    viewer = access.viewer_for(caller)
-    sheets.download("run-{id}.csv", sheet_of(history_of(state, viewer, id), viewer))
-  })
+// A run's groups or its destinations, and each stored hour with their figures from the run's start
+// to that hour's end.
+pub data History<Subject, Figures> {
+  subjects: List<Subject>,
+  hours: List<(Int, Private<List<Figures>>?)>,
 }
 
-// A run's groups, and each stored hour with their totals at its end.
-pub data History { groups: List<Group>, hours: List<(Int, Private<List<Counts>>?)> }
-
-pub fn history_of(state: State, viewer: Viewer, id: Str) -> History {
-  groups = viewer.open(state.runs.get(viewer.key(id))).switch.groups()
-  keys = state.totals.keys_in(:under(viewer.key(id)))
-  History { groups, hours: keys.map(key => (key.2, state.totals.get(key))) }
-}
-
-fn sheet_of(history: History, viewer: Viewer) -> csv.Writer {
+// Returns a sheet with a row for each hour and subject. An hour's own figures are the difference
+// from the stored hour before it, and one that isn't stored had no calls.
+fn sheet_of<Subject, Figures: Copy + Owned>(
+  history: History<Subject, Figures>,
+  viewer: Viewer,
+  columns: [Text],
+  no_calls: Figures,
+  since: fn(Figures, Figures) -> Figures,
+  cells: fn(Int, Subject, Figures) -> List<Text>,
+) -> csv.Writer {
   var sheet = csv.Writer.for_people(',', [:general, :words])
   sheet.write_row(columns)
 
-  var next_hour = 0, earlier = List.filled(history.groups.size, Counts {})
+  var next_hour = 0, earlier = List.filled(history.subjects.size, no_calls)
   for (hour, row) in history.hours {
-    totals = viewer.open(row)
+    so_far = viewer.open(row)
     for quiet_hour in next_hour..hour {
-      for group in history.groups { sheet.write_row(cells(quiet_hour, group, Counts {})) }
+      for subject in history.subjects { sheet.write_row(cells(quiet_hour, subject, no_calls)) }
     }
 
-    for i, group in history.groups {
-      sheet.write_row(cells(hour, group, totals[i].since(earlier[i])))
+    for i, subject in history.subjects {
+      sheet.write_row(cells(hour, subject, since(so_far[i], earlier[i])))
     }
 
     next_hour = hour + 1
-    earlier = totals
+    earlier = so_far
   }
 
   sheet
 }
 
-fn cells(hour: Int, group: Group, counts: Counts) -> List<Text> {
+// The share of the calls that found no circuit on any group. It's blank if there were no calls,
+// since a 0 would pull down an average.
+fn blocking(blocked: Int, offered: Int) -> Text {
+  if offered == 0 { return "" }
+  (F64(blocked) / F64(offered)).to_fixed(6)
+}
+
+// ## By group
+
+const group_columns: List<Text> = [
+  "hour", "group", "circuits", "reserved",
+  "first_choice_offered", "first_choice_carried", "overflow_offered", "overflow_carried",
+  "carried", "blocked", "blocking",
+]
+
+fn download_groups(caller: SignedIn<Text>, request: Request, id: Str) -> Response {
+  database.read(request, state => {
+    viewer = access.viewer_for(caller)
+    history = group_history_of(state, viewer, id)
+    sheet = sheet_of(history, viewer, group_columns, Counts {}, Counts.since, group_cells)
+    sheets.download("run-{id}.csv", sheet)
+  })
+}
+
+pub fn group_history_of(state: State, viewer: Viewer, id: Str) -> History<Group, Counts> {
+  groups = viewer.open(state.runs.get(viewer.key(id))).switch.groups()
+  keys = state.totals.keys_in(:under(viewer.key(id)))
+  History { subjects: groups, hours: keys.map(key => (key.2, state.totals.get(key))) }
+}
+
+fn group_cells(hour: Int, group: Group, counts: Counts) -> List<Text> {
   [
     "{hour}",
     group.name,
@@ -82,13 +104,6 @@ fn cells(hour: Int, group: Group, counts: Counts) -> List<Text> {
   ]
 }
 
-// The share of the calls that found no circuit on any group. It's blank if there were no calls,
-// since a 0 would pull down an average.
-fn blocking(blocked: Int, offered: Int) -> Text {
-  if offered == 0 { return "" }
-  (F64(blocked) / F64(offered)).to_fixed(6)
-}
-
 // ## By destination
 
 const destination_columns: List<Text> = [
@@ -100,14 +115,12 @@ fn download_destinations(caller: SignedIn<Text>, request: Request, id: Str) -> R
   database.read(request, state => {
     viewer = access.viewer_for(caller)
     history = destination_history_of(state, viewer, id)
-    sheets.download("run-{id}-destinations.csv", destination_sheet_of(history, viewer))
+    sheet = sheet_of(history, viewer, destination_columns, Tally {}, Tally.since, destination_cells)
+    sheets.download("run-{id}-destinations.csv", sheet)
   })
 }
 
-// A run's destinations, and each stored hour with their tallies at its end.
-pub data DestinationHistory { names: List<Text>, hours: List<(Int, Private<List<Tally>>?)> }
-
-pub fn destination_history_of(state: State, viewer: Viewer, id: Str) -> DestinationHistory {
+pub fn destination_history_of(state: State, viewer: Viewer, id: Str) -> History<Text, Tally> {
   run = viewer.open(state.runs.get(viewer.key(id)))
   if state.has_had_traffic(viewer.key(id), run) and not run.counts_destinations {
     fail error.conflict(
@@ -118,34 +131,10 @@ pub fn destination_history_of(state: State, viewer: Viewer, id: Str) -> Destinat
 
   names = viewer.open(state.routes.get(viewer.key(id))).keys()
   keys = state.totals.keys_in(:under(viewer.key(id)))
-  DestinationHistory { names, hours: keys.map(key => (key.2, state.tallies.get(key))) }
+  History { subjects: names, hours: keys.map(key => (key.2, state.tallies.get(key))) }
 }
 
-fn destination_sheet_of(history: DestinationHistory, viewer: Viewer) -> csv.Writer {
-  var sheet = csv.Writer.for_people(',', [:general, :words])
-  sheet.write_row(destination_columns)
-
-  var next_hour = 0, earlier = List.filled(history.names.size, Tally {})
-  for (hour, row) in history.hours {
-    tallies = viewer.open(row)
-    for quiet_hour in next_hour..hour {
-      for name in history.names {
-        sheet.write_row(destination_cells(quiet_hour, name, Tally {}))
-      }
-    }
-
-    for i, name in history.names {
-      sheet.write_row(destination_cells(hour, name, tallies[i].since(earlier[i])))
-    }
-
-    next_hour = hour + 1
-    earlier = tallies
-  }
-
-  sheet
-}
-
-fn destination_cells(hour: Int, name: Str, tally: Tally) -> List<Text> {
+fn destination_cells(hour: Int, name: Text, tally: Tally) -> List<Text> {
   [
     "{hour}",
     name,

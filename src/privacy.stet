@@ -1,7 +1,7 @@
 // Proves that what a planner reads doesn't depend on anyone else's rows. Nothing calls this code.
 //
-// Each GET of networks or runs only passes its caller to one of the functions named here, and sends
-// what that returns. Add a lemma for each new one.
+// Each GET of networks, runs, figures or sizings looks up its rows by one of the functions named
+// here, and makes its reply from what that returns alone. Add a lemma for each new one.
 import error
 import ./access { Viewer }
 import ./figures
@@ -61,8 +61,8 @@ pub proof fn others_runs_are_hidden(a: State, b: State, viewer: Viewer, id: Str)
 pub proof fn others_figures_are_hidden(a: State, b: State, viewer: Viewer, id: Str) {
   require look_alike(a, b, viewer.planner())
   claim identical(
-    outcome(() => figures.history_of(a, viewer, id)),
-    outcome(() => figures.history_of(b, viewer, id)),
+    outcome(() => figures.group_history_of(a, viewer, id)),
+    outcome(() => figures.group_history_of(b, viewer, id)),
   )
   claim identical(
     outcome(() => figures.destination_history_of(a, viewer, id)),
