@@ -14,7 +14,10 @@ pub data Trial { circuits: Circuits, meets_target: Bool, worst: Blocking? }
 pub type Search {
   pub readonly smallest: Circuits,
   pub readonly largest: Circuits,
-  pub readonly missed: Trial? = none,  // the latest trial of each kind
+
+  // The two ends of the gap. `met` is the smallest size that has met the target, and `missed` is
+  // the largest below it that has missed. A miss above `met` is forgotten.
+  pub readonly missed: Trial? = none,
   pub readonly met: Trial? = none,
 
   // The run's own size, while that's the next to try.
@@ -75,7 +78,6 @@ pub fn Search.next(self) -> Step {
 pub fn Search.record(edit self, trial: Trial, run_size: Circuits) {
   require @next() == :try_size(trial.circuits)
   require @smallest <= run_size <= @largest
-  require (@second_chance else run_size) == run_size
 
   // The harm to avoid: asking for more circuits, or giving up, when the run's own would do.
   claim if @ends_above(run_size) {
@@ -99,22 +101,29 @@ pub fn Search.record(edit self, trial: Trial, run_size: Circuits) {
     2 * @sizes_in_doubt() <= (old self).sizes_in_doubt()
   }
 
-  claim if old @second_chance is not none and not trial.meets_target { @next() is not :try_size(_) }
+  claim if @second_chance is some(size) { size == run_size }
+  claim if old @second_chance == run_size and not trial.meets_target { @next() is not :try_size(_) }
   claim if @met is some(met) and met.circuits <= run_size { @second_chance is none }
 
-  if @second_chance is not none {
-    @second_chance = none
-    if trial.meets_target {
-      @missed = none
-      @met = trial
-    }
+  @narrow(trial)
 
-    return
-  }
+  // Before it settles for more circuits than the run has, it tries the run's own size, once.
+  has_ended = @next() is not :try_size(_)
+  skipped_run_size = @missed is some(missed) and missed.circuits > run_size
+  if has_ended and skipped_run_size and trial.circuits != run_size { @second_chance = run_size }
+}
 
-  if trial.meets_target { @met = trial } else { @missed = trial }
-  if @next() is not :try_size(_) and @missed is some(missed) and missed.circuits > run_size {
-    @second_chance = run_size
+// Moves the ends of the gap to fit the trial that was due. Only a second chance is below the gap.
+fn Search.narrow(edit self, trial: Trial) {
+  proved require @next() == :try_size(trial.circuits)
+
+  @second_chance = none
+  is_below_gap = @missed is some(missed) and trial.circuits < missed.circuits
+  if trial.meets_target {
+    if is_below_gap { @missed = none }
+    @met = trial
+  } else if not is_below_gap {
+    @missed = trial
   }
 }
 
