@@ -1,7 +1,11 @@
 # Notes
 
 ## Open questions about the spec
-None.
+1. Should `POST /keys` refuse JSON that begins with a byte-order mark? With a form's content type, its
+   values are read as a form's, but its field names as JSON's. Ordinary JSON then gets a 400 for its
+   missing `label`. But a body that's crafted to be both, such as the mark and then
+   `{"label":"&label=a&password=…&purpose=board&"}`, makes a generator's key, against rule 11. It takes
+   the planner's session and password. It's left as it was, since refusing it would change an answer.
 
 ## Rules that must always hold
 1. An overflow call seizes a circuit only when the group's idle circuits exceed its reservation.

@@ -41,7 +41,8 @@ pub fn read(request: Request, body: http.Body) -> NewKey {
 
 fn bad_purpose() -> error.Error { invalid("for", "must be generator or board") }
 
-// As in server/account, a JSON object is read as one whatever its content type.
+// As in server/account, a JSON object is read as one whatever its content type. The two differ only
+// after a byte-order mark, which is an open question in NOTES.md.
 fn names_in_body(request: Request, body: http.Body) -> List<Text> {
   {
     sent = json.parse(body.bytes)
